@@ -1,0 +1,18 @@
+# Notes
+
+## Open questions about the spec
+- **Is the choice between graduated and whole-quantity made for a schedule or for a band?** The spec says "each rate", so each band chooses, and a schedule may mix them. A whole-quantity band replaces all the bands before it, and a graduated band adds to the total at the end of the band before it.
+- **Which band has a boundary?** The lower one: `up_to: 100` includes 100.
+- **What does a quantity of 0 cost?** It's in the first band, so it pays that band's flat part and minimum, as a standing charge does. A first band with `up_to: 0` makes it free.
+- **Are minimums and caps on a band or on the whole total?** On a band, including its flat part. There's no minimum or cap across bands.
+- **What is a jump?** A boundary where one more unit makes the total higher than that unit's own rate explains. A mere change of rate isn't one, and nor is a rise that's smaller than the rate.
+- **Can a rate or an amount be negative?** No. Such a band is refused, so a total is never a refund.
+
+## Rules that must always hold
+1. My total is the exact amount that the bands describe, rounded once.
+2. My itemized lines add up exactly to my total, and rounding never takes a line past its band's minimum or cap.
+3. A quantity on a boundary is in one band only, and none of my units is charged twice or left out.
+4. Adding to my order in steps costs the same as ordering it all at once.
+5. The quantity that I'm told I can afford is within my budget, and no larger one is, even where a bigger order costs less.
+6. Every place where one more unit makes my total jump or fall is listed, and no other.
+7. A number that's out of range is refused. It never gives a wrong amount or a crash.
