@@ -1,0 +1,68 @@
+// The bands that a user writes, and what makes a list of them a schedule.
+part of tiers
+
+// A price in whole money, such as dollars, which can be much finer than a cent.
+pub type Rate = Decimal(9)
+
+// What a band's rate applies to.
+// - `graduated`: only the units within the band. Its charge is added to the earlier bands' total.
+// - `whole_quantity`: every unit. Its charge replaces the earlier bands' total.
+pub type Basis = graduated | whole_quantity
+
+// A band starts just after the one before it, or at 0, and includes `up_to`. Only the last band can
+// leave that out, and it then has no end.
+//
+// Its charge is `flat` plus `rate` for each unit, raised to `minimum` or lowered to `cap`.
+pub data Band<Money: Addable> {
+  basis: Basis,
+  up_to: Int? = none,
+  rate: Rate = 0,
+  flat: Money = 0,
+  minimum: Money = 0,
+  cap: Money? = none,
+}
+
+// Why a schedule was refused. A number is the index of the band at fault, counting from 0.
+pub type ScheduleError =
+  | no_bands
+  | empty_band(Size)
+  | negative_price(Size)
+  | minimum_above_cap(Size)
+
+ScheduleError is Shown {
+  fn text(self) -> Text {
+    match self {
+      :no_bands => "a schedule needs at least one band"
+      :empty_band(at) => "bands[{at}] has no quantities, since it ends before it starts"
+      :negative_price(at) => "bands[{at}] has a negative rate, flat part, minimum or cap"
+      :minimum_above_cap(at) => "bands[{at}] has a minimum that's above its cap"
+    }
+  }
+}
+
+fn in_coins<Money: Decimal>(band: Band<Money>) -> Band<Int> {
+  Band {
+    basis: band.basis,
+    up_to: band.up_to,
+    rate: band.rate,
+    flat: band.flat.units,
+    minimum: band.minimum.units,
+    cap: band.cap.map(cap => cap.units),
+  }
+}
+
+fn Band.last(self) -> Int { @up_to else Int.max_value() }
+
+// Returns what's wrong with a band, if anything is.
+fn fault_in(bands: [Band<Int>], at: Size) -> ScheduleError? {
+  require at < bands.size
+  claim (result is none) == (has_quantities(bands, at) and has_sound_prices(bands[at]))
+
+  band = bands[at]
+  end_before = if at == 0 { -1 } else { bands[at - 1].last() }
+  if band.last() <= end_before { return :empty_band(at) }
+  if band.rate < 0 or band.flat < 0 or band.minimum < 0 { return :negative_price(at) }
+  cap = try band.cap
+  if cap < 0 { return :negative_price(at) }
+  if band.minimum > cap { :minimum_above_cap(at) } else { none }
+}

@@ -1,0 +1,10 @@
+// This file is only here for its proofs. The package's users can't import it.
+import ./tiers { Band, Schedule }
+
+pub type Usd = Decimal(2)
+
+// A generic function's claims are proved for the types that the package calls it with.
+pub fn call_each_method(bands: [Band<Usd>], quantity: Int) {
+  schedule = Schedule<Usd>.new(bands)
+  _ = schedule.band_of(quantity)
+}

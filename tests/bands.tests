@@ -1,0 +1,57 @@
+import tiers { Band, QuantityError, Schedule, ScheduleError }
+
+type Usd = Decimal(2)
+
+fn ending_at(ends: [Int?]) -> Schedule<Usd> {
+  Schedule<Usd>.new(ends.map(up_to => Band<Usd> { basis: :graduated, up_to }))
+}
+
+test "a quantity on a boundary is in the lower band" {
+  schedule = ending_at([10, 11, none])
+  expect [0, 10, 11, 12, Int.max_value()].map(n => schedule.band_of(n)) == [0, 0, 1, 2, 2]
+}
+
+test "a first band can hold only 0" {
+  schedule = ending_at([0, none])
+  expect schedule.band_of(0) == 0 and schedule.band_of(1) == 1
+}
+
+test "a quantity that's in no band is refused" {
+  schedule = ending_at([10, 20])
+  expect schedule.band_of(20) == 1
+  expect schedule.band_of(21) fails :beyond_last_band(20)
+  expect schedule.band_of(-1) fails :negative
+}
+
+test "bands have to be in order, and only the last can have no end" {
+  expect ending_at([]) fails :no_bands
+  expect ending_at([-1, 5]) fails :empty_band(0)
+  expect ending_at([10, 10]) fails :empty_band(1)
+  expect ending_at([10, 30, 20]) fails :empty_band(2)
+  expect ending_at([none, 10]) fails :empty_band(1)
+  expect ending_at([none, none]) fails :empty_band(1)
+  expect ending_at([Int.max_value(), none]) fails :empty_band(1)
+}
+
+test "no price can be negative" {
+  band = each(
+    Band<Usd> { basis: :graduated, rate: -0.000000001 },
+    Band<Usd> { basis: :graduated, flat: -0.01 },
+    Band<Usd> { basis: :graduated, minimum: -0.01 },
+    Band<Usd> { basis: :graduated, cap: -0.01 },
+  )
+
+  expect Schedule<Usd>.new([band]) fails :negative_price(0)
+}
+
+test "a minimum can equal its cap, but not pass it" {
+  expect Schedule<Usd>.new([Band { basis: :graduated, minimum: 5, cap: 5 }]).band_of(1) == 0
+  expect Schedule<Usd>.new([
+    Band { basis: :graduated, minimum: 5.01, cap: 5 },
+  ]) fails :minimum_above_cap(0)
+}
+
+test "a refusal says what's wrong" {
+  expect "{ScheduleError.minimum_above_cap(2)}" == "bands[2] has a minimum that's above its cap"
+  expect "{QuantityError.beyond_last_band(20)}" == "the schedule only goes up to a quantity of 20"
+}
