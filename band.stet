@@ -28,6 +28,9 @@ pub type ScheduleError =
   | empty_band(Size)
   | negative_price(Size)
   | minimum_above_cap(Size)
+  | total_too_large(Size)
+  | per_out_of_range
+  | too_many_places
 
 ScheduleError is Shown {
   fn text(self) -> Text {
@@ -36,6 +39,9 @@ ScheduleError is Shown {
       :empty_band(at) => "bands[{at}] has no quantities, since it ends before it starts"
       :negative_price(at) => "bands[{at}] has a negative rate, flat part, minimum or cap"
       :minimum_above_cap(at) => "bands[{at}] has a minimum that's above its cap"
+      :total_too_large(at) => "bands[{at}] starts or ends at a total too large for the money type"
+      :per_out_of_range => "per has to be from 1 to {max_per}"
+      :too_many_places => "money can't have more than {Rate.places} decimal places"
     }
   }
 }
@@ -65,4 +71,15 @@ fn fault_in(bands: [Band<Int>], at: Size) -> ScheduleError? {
   cap = try band.cap
   if cap < 0 { return :negative_price(at) }
   if band.minimum > cap { :minimum_above_cap(at) } else { none }
+}
+
+// Returns a band's exact charge for some units, in ticks.
+fn charge(band: Band<Int>, units: Int, scale: Scale) -> i128 {
+  proved require has_sound_prices(band) and units >= 0
+  claim result == charge_of(band, units, scale)
+  claim 0 <= result <= (1 << 126) + (1 << 125) - (1 << 121)
+
+  metered = i128(band.rate.units) * units + i128(band.flat) * scale
+  raised = max(metered, i128(band.minimum) * scale)
+  if band.cap is some(cap) { min(raised, i128(cap) * scale) } else { raised }
 }

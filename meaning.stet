@@ -30,3 +30,57 @@ spec fn are_sound(bands: [Band<Int>]) -> Bool {
   bands.size >= 1
     and every at in 0..bands.size { has_quantities(bands, at) and has_sound_prices(bands[at]) }
 }
+
+// A band's exact charge for some units. Like every exact amount it's in ticks, and `scale` ticks
+// make a coin. A tick is what a rate of 0.000000001 charges for one unit.
+spec fn charge_of(band: Band<Int>, units: Int, scale: Int) -> Int {
+  metered = band.flat * scale + band.rate.units * units
+  if band.cap is some(cap) and metered > cap * scale { return cap * scale }
+  if metered < band.minimum * scale { band.minimum * scale } else { metered }
+}
+
+// The exact total for a quantity that's in the band at this index.
+spec fn exact_in(bands: [Band<Int>], scale: Int, at: Int, quantity: Int) -> Int {
+  require 0 <= at < bands.size
+  decreases at
+
+  if at == 0 or bands[at].basis is :whole_quantity { return charge_of(bands[at], quantity, scale) }
+  boundary = end_of(bands[at - 1])
+  exact_in(bands, scale, at - 1, boundary) + charge_of(bands[at], quantity - boundary, scale)
+}
+
+// The same total, rounded to coins.
+spec fn billed_in(bands: [Band<Int>], rounding: Rounding, at: Int, quantity: Int) -> Int {
+  require 0 <= at < bands.size
+
+  rounding.rounded(exact_in(bands, rounding.scale, at, quantity))
+}
+
+// Whether money can hold the totals on both sides of the boundary before this band.
+spec fn boundary_fits(bands: [Band<Int>], rounding: Rounding, at: Int) -> Bool {
+  require 1 <= at < bands.size
+
+  billed_in(bands, rounding, at - 1, end_of(bands[at - 1])) <= Int.max_value()
+    and billed_in(bands, rounding, at, start_of(bands, at)) <= Int.max_value()
+}
+
+// The first band that doesn't end before a quantity, or else the last one.
+spec fn Ladder.band_at(self, quantity: Int) -> Int {
+  claim 0 <= result < @bands.size
+  claim if covers(@bands, quantity) { holds(@bands, result, quantity) }
+
+  @bands.find_where(band => quantity <= end_of(band)) else (@bands.size - 1)
+}
+
+// The exact total for a quantity.
+spec fn Ladder.exact(self, quantity: Int) -> Int {
+  exact_in(@bands, @rounding.scale, @band_at(quantity), quantity)
+}
+
+// What a quantity costs: its exact total, rounded once.
+spec fn Ladder.billed(self, quantity: Int) -> Int { @rounding.rounded(@exact(quantity)) }
+
+// Whether a quantity has a band, and a total that money can hold.
+spec fn Ladder.can_bill(self, quantity: Int) -> Bool {
+  covers(@bands, quantity) and @billed(quantity) <= Int.max_value()
+}

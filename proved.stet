@@ -4,7 +4,8 @@ import ./tiers { Band, Schedule }
 pub type Usd = Decimal(2)
 
 // A generic function's claims are proved for the types that the package calls it with.
-pub fn call_each_method(bands: [Band<Usd>], quantity: Int) {
-  schedule = Schedule<Usd>.new(bands)
+pub fn call_each_method(bands: [Band<Usd>], per: Int, rounding: Round, quantity: Int) {
+  schedule = Schedule<Usd>.new(bands, per, rounding)
   _ = schedule.band_of(quantity)
+  _ = schedule.total(quantity)
 }

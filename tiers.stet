@@ -6,11 +6,28 @@ must not panic
 
 part band, ladder, meaning
 
+import ./rounding { Coins, Rounding, Scale, Ticks }
+
+// The largest `per` that leaves room for every exact amount in 128 bits.
+pub const max_per = 1 << 32
+
 // Bands that have been checked. `Money` is the caller's own type, such as `Decimal(2)`.
 pub type Schedule<Money: Decimal> { ladder: Ladder }
 
 // Checks the bands, which go from the smallest quantities to the largest.
-pub fn Schedule.new(bands: [Band<Money>]) -> Schedule<Money> fails ScheduleError {
+//
+// Each rate is the price of `per` units. So to count seconds and price minutes, pass 60, and for a
+// commission on sales that are counted in cents, pass 100.
+pub fn Schedule.new(
+  bands: [Band<Money>],
+  per: Int = 1,
+  rounding: Round = :half_up,
+) -> Schedule<Money> fails ScheduleError {
+  claim if succeeds { result.ladder.rounding.mode == rounding }
+  claim if succeeds {
+    result.ladder.rounding.scale * 10.power(Money.places) == per * 1_000_000_000
+  }
+
   claim if succeeds { result.ladder.bands.size == bands.size }
   claim if succeeds {
     every at, band in bands {
@@ -21,7 +38,10 @@ pub fn Schedule.new(bands: [Band<Money>]) -> Schedule<Money> fails ScheduleError
     }
   }
 
-  Schedule { ladder: Ladder.new(bands.map(band => in_coins(band))) }
+  scale = ticks_in_coin(Money.places, per)
+  Schedule {
+    ladder: Ladder.new(bands.map(band => in_coins(band)), Rounding { scale, mode: rounding }),
+  }
 }
 
 // Returns the index of the one band that a quantity is in.
@@ -30,4 +50,21 @@ pub fn Schedule.band_of(self, quantity: Int) -> Size fails QuantityError {
   claim if succeeds { holds(@ladder.bands, result, quantity) }
 
   @ladder.band_of(quantity)
+}
+
+// Returns the exact amount for a quantity, rounded once.
+pub fn Schedule.total(self, quantity: Int) -> Money fails QuantityError {
+  claim succeeds == @ladder.can_bill(quantity)
+  claim if succeeds { result.units == @ladder.billed(quantity) }
+
+  Money.units(@ladder.total(quantity))
+}
+
+fn ticks_in_coin(places: Size, per: Int) -> Scale fails ScheduleError {
+  claim succeeds == (places <= 9 and 1 <= per <= max_per)
+  claim if succeeds { result * 10.power(places) == per * 1_000_000_000 }
+
+  if places > Rate.places { fail :too_many_places }
+  if not (1 <= per <= max_per) { fail :per_out_of_range }
+  per * 10.pow(Rate.places - places)
 }
