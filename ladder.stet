@@ -128,3 +128,11 @@ fn Ladder.total(self, quantity: Int) -> Coins fails QuantityError {
   exact = @ticks_for(@band_of(quantity), quantity)
   Coins.of(@rounding.round(exact)) else fail :too_large
 }
+
+fn Ladder.extra(self, quantity: Int, added: Int) -> Int fails QuantityError {
+  claim succeeds == (@can_bill(quantity) and @can_bill(quantity + added))
+  claim if succeeds { result == @billed(quantity + added) - @billed(quantity) }
+
+  before = @total(quantity)
+  @total(quantity.checked_add(added) else fail :too_large) - before
+}

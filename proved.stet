@@ -8,4 +8,13 @@ pub fn call_each_method(bands: [Band<Usd>], per: Int, rounding: Round, quantity:
   schedule = Schedule<Usd>.new(bands, per, rounding)
   _ = schedule.band_of(quantity)
   _ = schedule.total(quantity)
+  _ = schedule.extra(quantity, 1)
+}
+
+// Somebody who pays as they go ends up paying the same as somebody who orders it all at once.
+pub proof fn steps_add_up(schedule: Schedule<Usd>, quantity: Int, added: Int) {
+  require schedule.total(quantity) succeeds and schedule.extra(quantity, added) succeeds
+
+  claim schedule.total(quantity) + schedule.extra(quantity, added)
+    == schedule.total(quantity + added)
 }

@@ -60,6 +60,17 @@ pub fn Schedule.total(self, quantity: Int) -> Money fails QuantityError {
   Money.units(@ladder.total(quantity))
 }
 
+// Returns how much the total changes when `added` units join `quantity`. That's negative if the
+// bigger order costs less. A negative `added` takes units away.
+pub fn Schedule.extra(self, quantity: Int, added: Int) -> Money fails QuantityError {
+  claim succeeds == (@ladder.can_bill(quantity) and @ladder.can_bill(quantity + added))
+  claim if succeeds {
+    result.units == @ladder.billed(quantity + added) - @ladder.billed(quantity)
+  }
+
+  Money.units(@ladder.extra(quantity, added))
+}
+
 fn ticks_in_coin(places: Size, per: Int) -> Scale fails ScheduleError {
   claim succeeds == (places <= 9 and 1 <= per <= max_per)
   claim if succeeds { result * 10.power(places) == per * 1_000_000_000 }
