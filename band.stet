@@ -79,7 +79,11 @@ fn charge(band: Band<Int>, units: Int, scale: Scale) -> i128 {
   claim result == charge_of(band, units, scale)
   claim 0 <= result <= (1 << 126) + (1 << 125) - (1 << 121)
 
-  metered = i128(band.rate.units) * units + i128(band.flat) * scale
-  raised = max(metered, i128(band.minimum) * scale)
+  raised = max(metered(band, units, scale), i128(band.minimum) * scale)
   if band.cap is some(cap) { min(raised, i128(cap) * scale) } else { raised }
+}
+
+// Returns what that charge would be with no minimum or cap.
+fn metered(band: Band<Int>, units: Int, scale: Scale) -> i128 {
+  i128(band.rate.units) * units + i128(band.flat) * scale
 }

@@ -34,9 +34,9 @@ spec fn are_sound(bands: [Band<Int>]) -> Bool {
 // A band's exact charge for some units. Like every exact amount it's in ticks, and `scale` ticks
 // make a coin. A tick is what a rate of 0.000000001 charges for one unit.
 spec fn charge_of(band: Band<Int>, units: Int, scale: Int) -> Int {
-  metered = band.flat * scale + band.rate.units * units
-  if band.cap is some(cap) and metered > cap * scale { return cap * scale }
-  if metered < band.minimum * scale { band.minimum * scale } else { metered }
+  plain = band.flat * scale + band.rate.units * units
+  if band.cap is some(cap) and plain > cap * scale { return cap * scale }
+  if plain < band.minimum * scale { band.minimum * scale } else { plain }
 }
 
 // The exact total for a quantity that's in the band at this index.
@@ -83,4 +83,12 @@ spec fn Ladder.billed(self, quantity: Int) -> Int { @rounding.rounded(@exact(qua
 // Whether a quantity has a band, and a total that money can hold.
 spec fn Ladder.can_bill(self, quantity: Int) -> Bool {
   covers(@bands, quantity) and @billed(quantity) <= Int.max_value()
+}
+
+// Whether a line is less than a coin from its band's exact charge, and within the band's limits.
+spec fn Ladder.is_fair(self, band: Int, units: Int, amount: Int) -> Bool {
+  if not (0 <= band < @bands.size) { return false }
+  scale = @rounding.scale
+  -scale < amount * scale - charge_of(@bands[band], units, scale) < scale
+    and @bands[band].minimum <= amount <= (@bands[band].cap else amount)
 }

@@ -8,6 +8,7 @@ pub fn call_each_method(bands: [Band<Usd>], per: Int, rounding: Round, quantity:
   schedule = Schedule<Usd>.new(bands, per, rounding)
   _ = schedule.band_of(quantity)
   _ = schedule.total(quantity)
+  _ = schedule.quote(quantity)
   _ = schedule.extra(quantity, 1)
 }
 

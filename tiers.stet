@@ -4,7 +4,7 @@ pub module
 
 must not panic
 
-part band, ladder, meaning
+part band, ladder, meaning, quote
 
 import ./rounding { Coins, Rounding, Scale, Ticks }
 
@@ -58,6 +58,30 @@ pub fn Schedule.total(self, quantity: Int) -> Money fails QuantityError {
   claim if succeeds { result.units == @ladder.billed(quantity) }
 
   Money.units(@ladder.total(quantity))
+}
+
+// Returns the same total, with a line for each band that's part of it.
+pub fn Schedule.quote(self, quantity: Int) -> Quote<Money> fails QuantityError {
+  claim succeeds == @ladder.can_bill(quantity)
+  claim if succeeds { result.total.units == @ladder.billed(quantity) }
+  claim if succeeds {
+    result.lines.sum(line => line.amount.units) == result.total.units
+  }
+
+  claim if succeeds { result.lines.sum(line => line.units) == quantity }
+  claim if succeeds {
+    every line in result.lines { @ladder.is_fair(line.band, line.units, line.amount.units) }
+  }
+
+  quote = @ladder.quote(quantity)
+  lines = quote.lines.map(line => Line<Money> {
+    band: line.band,
+    units: line.units,
+    amount: Money.units(line.amount),
+    limit: line.limit,
+  })
+
+  Quote { lines, total: Money.units(quote.total) }
 }
 
 // Returns how much the total changes when `added` units join `quantity`. That's negative if the

@@ -1,0 +1,86 @@
+// A total, itemized by band.
+part of tiers
+
+// The lines are in band order. They end with the quantity's band, and start with the last
+// whole-quantity band that was reached, or else with the first band.
+pub data Quote<Money> { lines: List<Line<Money>>, total: Money }
+
+// What one band charges. `band` is its index, and `units` is how many its rate was applied to.
+pub data Line<Money> { band: Size, units: Int, amount: Money, limit: Limit? = none }
+
+// Says that a charge was raised to its band's minimum, or lowered to its cap.
+pub type Limit = minimum | cap
+
+fn Ladder.quote(self, quantity: Int) -> Quote<Int> fails QuantityError {
+  claim succeeds == @can_bill(quantity)
+  claim if succeeds { result.total == @billed(quantity) }
+  claim if succeeds { result.lines.sum(line => line.amount) == result.total }
+  claim if succeeds { result.lines.sum(line => line.units) == quantity }
+  claim if succeeds {
+    every line in result.lines { @is_fair(line.band, line.units, line.amount) }
+  }
+
+  total = @total(quantity)
+  last = @band_of(quantity)
+
+  // Every running total gets the same bias. If each were rounded half to even for itself, a line of
+  // exactly 1 coin between 0.5 and 1.5 would be billed as 2, which could pass its band's cap.
+  bias = @rounding.bias(@ticks_for(last, quantity))
+  Quote { lines: @lines(last, quantity, bias), total }
+}
+
+// Works back from a quantity's band, to the first band that's part of its total.
+fn Ladder.lines(self, last: Size, quantity: Int, bias: Int) -> List<Line<Int>> {
+  proved require holds(@bands, last, quantity) and 0 <= bias < @rounding.scale
+  proved require @running_total(last, quantity, bias) <= Int.max_value()
+  claim result.sum(line => line.amount) == @running_total(last, quantity, bias)
+  claim result.sum(line => line.units) == quantity
+  claim every line in result { @is_fair(line.band, line.units, line.amount) }
+
+  spec total = @running_total(last, quantity, bias)
+  var lines = List<Line<Int>>(), band = last, through = quantity
+  loop {
+    invariant holds(@bands, band, through) and @running_total(band, through, bias) <= total
+    invariant lines.sum(line => line.amount) + @running_total(band, through, bias) == total
+    invariant lines.sum(line => line.units) + through == quantity
+    invariant every line in lines { @is_fair(line.band, line.units, line.amount) }
+    invariant lines.size + band == last
+    decreases band
+
+    lines.push(@line(band, through, bias))
+    if band == 0 or @bands[band].basis is :whole_quantity { return lines.reversed() }
+    band -= 1
+    through = @bands[band].last()
+  }
+}
+
+// A line is the step from one rounded running total to the next. So the lines add up, and what one
+// loses to rounding is passed on to the next.
+fn Ladder.line(self, band: Size, through: Int, bias: Int) -> Line<Int> {
+  proved require holds(@bands, band, through) and 0 <= bias < @rounding.scale
+  proved require @running_total(band, through, bias) <= Int.max_value()
+  claim result.band == band and result.units == through - units_before(@bands, band)
+  claim result.amount >= 0 and @is_fair(band, result.units, result.amount)
+  claim result.amount
+    == @running_total(band, through, bias) - (@carried[band] + bias) / @rounding.scale
+
+  units = through - units_before(@bands, band)
+  before = (@carried[band] + bias) / @rounding.scale
+  after = (@ticks_for(band, through) + bias) / @rounding.scale
+  limit = limit_on(@bands[band], units, @rounding.scale)
+  Line { band, units, amount: Int(after - before), limit }
+}
+
+spec fn Ladder.running_total(self, band: Int, through: Int, bias: Int) -> Int {
+  require 0 <= band < @bands.size
+
+  (exact_in(@bands, @rounding.scale, band, through) + bias) / @rounding.scale
+}
+
+fn limit_on(band: Band<Int>, units: Int, scale: Scale) -> Limit? {
+  proved require has_sound_prices(band) and units >= 0
+
+  unlimited = metered(band, units, scale)
+  limited = charge(band, units, scale)
+  if limited > unlimited { :minimum } else if limited < unlimited { :cap } else { none }
+}
