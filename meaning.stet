@@ -92,3 +92,19 @@ spec fn Ladder.is_fair(self, band: Int, units: Int, amount: Int) -> Bool {
   -scale < amount * scale - charge_of(@bands[band], units, scale) < scale
     and @bands[band].minimum <= amount <= (@bands[band].cap else amount)
 }
+
+// Whether an answer is within the budget, and no larger quantity is.
+spec fn Ladder.is_best_for(self, budget: Int, answer: Affordable) -> Bool {
+  largest = match answer {
+    :nothing => -1
+    :largest(quantity) => quantity
+    :unlimited => Int.max_value()
+  }
+
+  has_no_end = @bands[@bands.size - 1].up_to is none
+  (answer is :nothing or (covers(@bands, largest) and @billed(largest) <= budget))
+    and (answer is :unlimited) == (has_no_end and largest == Int.max_value())
+    and every quantity: Int {
+      if covers(@bands, quantity) and quantity > largest { @billed(quantity) > budget }
+    }
+}

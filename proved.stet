@@ -10,6 +10,7 @@ pub fn call_each_method(bands: [Band<Usd>], per: Int, rounding: Round, quantity:
   _ = schedule.total(quantity)
   _ = schedule.quote(quantity)
   _ = schedule.extra(quantity, 1)
+  _ = schedule.affordable(10)
 }
 
 // Somebody who pays as they go ends up paying the same as somebody who orders it all at once.
@@ -18,4 +19,15 @@ pub proof fn steps_add_up(schedule: Schedule<Usd>, quantity: Int, added: Int) {
 
   claim schedule.total(quantity) + schedule.extra(quantity, added)
     == schedule.total(quantity + added)
+}
+
+// Whatever somebody can pay for, they're never told that they have to settle for less.
+pub proof fn a_total_buys_its_quantity(schedule: Schedule<Usd>, quantity: Int, budget: Usd) {
+  require schedule.total(quantity) succeeds and schedule.total(quantity) <= budget
+
+  claim match schedule.affordable(budget) {
+    :nothing => false
+    :largest(largest) => largest >= quantity and schedule.total(largest) <= budget
+    :unlimited => schedule.total(Int.max_value()) <= budget
+  }
 }

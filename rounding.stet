@@ -48,3 +48,29 @@ pub fn Rounding.bias(self, exact: Ticks) -> Int {
     :half_up | :half_even => @scale / 2
   }
 }
+
+// Returns the largest exact amount that rounds to no more than this many coins.
+pub fn Rounding.most_within(self, coins: Coins) -> Ticks {
+  claim @rounded(result) <= coins < @rounded(result + 1)
+
+  // Only a half can round either way, so its bias is the one that decides.
+  whole = i128(coins) * @scale
+  whole + @scale - 1 - @bias(whole + @scale / 2)
+}
+
+pub proof fn more_never_rounds_to_less(rounding: Rounding, low: Int, high: Int) {
+  require 0 <= low <= high
+  claim rounding.rounded(low) <= rounding.rounded(high)
+}
+
+// What `most_within` returns divides the amounts that are within some coins from those that aren't.
+pub proof fn splits_at(rounding: Rounding, coins: Int, most: Int, exact: Int) {
+  require most >= 0 and exact >= 0 and rounding.rounded(most) <= coins < rounding.rounded(most + 1)
+  claim (rounding.rounded(exact) <= coins) == (exact <= most)
+
+  if exact <= most {
+    more_never_rounds_to_less(rounding, exact, most)
+  } else {
+    more_never_rounds_to_less(rounding, most + 1, exact)
+  }
+}

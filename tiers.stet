@@ -4,9 +4,9 @@ pub module
 
 must not panic
 
-part band, ladder, meaning, quote
+part band, budget, ladder, meaning, quote
 
-import ./rounding { Coins, Rounding, Scale, Ticks }
+import ./rounding { Coins, Rounding, Scale, Ticks, splits_at }
 
 // The largest `per` that leaves room for every exact amount in 128 bits.
 pub const max_per = 1 << 32
@@ -93,6 +93,13 @@ pub fn Schedule.extra(self, quantity: Int, added: Int) -> Money fails QuantityEr
   }
 
   Money.units(@ladder.extra(quantity, added))
+}
+
+// Returns the largest quantity whose rounded total is within the budget.
+pub fn Schedule.affordable(self, budget: Money) -> Affordable {
+  claim @ladder.is_best_for(budget.units, result)
+
+  @ladder.affordable(budget.units)
 }
 
 fn ticks_in_coin(places: Size, per: Int) -> Scale fails ScheduleError {

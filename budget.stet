@@ -1,0 +1,79 @@
+// Works backward from a budget to a quantity.
+part of tiers
+
+// What a budget covers.
+// - `nothing`: every quantity costs more, even 0.
+// - `largest`: this quantity, and no larger one. Some smaller ones may cost more than the budget.
+// - `unlimited`: the last band has no end, and the budget covers the largest quantity that an Int
+//   can hold, as it does when it reaches that band's cap.
+pub type Affordable = nothing | largest(Int) | unlimited
+
+fn Ladder.affordable(self, budget: Int) -> Affordable {
+  claim @is_best_for(budget, result)
+
+  prove every quantity: Int {
+    if covers(@bands, quantity) { @billed(quantity) >= 0 }
+  } by {
+    never_negative(self, quantity)
+  }
+
+  coins = Coins.of(budget) else return :nothing
+  most = @rounding.most_within(coins)
+  prove every quantity: Int {
+    if covers(@bands, quantity) { (@billed(quantity) <= coins) == (@exact(quantity) <= most) }
+  } by {
+    never_negative(self, quantity)
+    splits_at(@rounding, coins, most, @exact(quantity))
+  }
+
+  largest = @largest_within(most) else return :nothing
+  has_no_end = @bands[@bands.size - 1].up_to is none
+  if has_no_end and largest == Int.max_value() { :unlimited } else { :largest(largest) }
+}
+
+// Returns the largest quantity whose exact total is no more than `most`. The total can fall from
+// one band to the next, so the search starts at the last band.
+fn Ladder.largest_within(self, most: Ticks) -> Int? {
+  claim if result is some(largest) { covers(@bands, largest) and @exact(largest) <= most }
+  claim every quantity: Int {
+    if covers(@bands, quantity) and quantity > (result else -1) { @exact(quantity) > most }
+  }
+
+  for at in reverse 0..@bands.size {
+    invariant every quantity: Int {
+      if covers(@bands, quantity) and @band_at(quantity) >= at { @exact(quantity) > most }
+    }
+
+    if @largest_in(at, most) is some(largest) { return largest }
+  }
+
+  none
+}
+
+// Does the same within one band, where the total never falls.
+fn Ladder.largest_in(self, at: Size, most: Ticks) -> Int? {
+  proved require at < @bands.size
+  claim if result is some(largest) {
+    holds(@bands, at, largest) and exact_in(@bands, @rounding.scale, at, largest) <= most
+  }
+
+  claim every quantity: Int {
+    if holds(@bands, at, quantity) and quantity > (result else -1) {
+      exact_in(@bands, @rounding.scale, at, quantity) > most
+    }
+  }
+
+  band = @bands[at]
+  first = if at == 0 { 0 } else { @bands[at - 1].last() + 1 }
+  if @ticks_for(at, first) > most { return none }
+  if @ticks_for(at, band.last()) <= most { return band.last() }
+
+  // The money runs out within the band, so it meets the minimum and doesn't reach the cap.
+  for_units = most - @carried[at] - i128(band.flat) * @rounding.scale
+  units_before(@bands, at) + Int(for_units / band.rate.units)
+}
+
+proof fn never_negative(ladder: Ladder, quantity: Int) {
+  require covers(ladder.bands, quantity)
+  claim ladder.exact(quantity) >= 0 and ladder.billed(quantity) >= 0
+}
