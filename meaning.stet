@@ -108,3 +108,16 @@ spec fn Ladder.is_best_for(self, budget: Int, answer: Affordable) -> Bool {
       if covers(@bands, quantity) and quantity > largest { @billed(quantity) > budget }
     }
 }
+
+// Whether one more unit makes the total jump or fall. This asks it of any quantity, and not just of
+// a boundary.
+spec fn Ladder.change_after(self, quantity: Int) -> CliffKind? {
+  if not (covers(@bands, quantity) and covers(@bands, quantity + 1)) { return none }
+  if @billed(quantity + 1) < @billed(quantity) { return :fall }
+  rate = @bands[@band_at(quantity + 1)].rate.units
+  if @billed(quantity + 1) > @rounding.rounded(@exact(quantity) + rate) { :jump } else { none }
+}
+
+spec fn Ladder.is_cliff(self, kind: CliffKind, quantity: Int, before: Int, after: Int) -> Bool {
+  @change_after(quantity) == kind and before == @billed(quantity) and after == @billed(quantity + 1)
+}

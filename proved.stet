@@ -11,6 +11,7 @@ pub fn call_each_method(bands: [Band<Usd>], per: Int, rounding: Round, quantity:
   _ = schedule.quote(quantity)
   _ = schedule.extra(quantity, 1)
   _ = schedule.affordable(10)
+  _ = schedule.cliffs()
 }
 
 // Somebody who pays as they go ends up paying the same as somebody who orders it all at once.
@@ -30,4 +31,11 @@ pub proof fn a_total_buys_its_quantity(schedule: Schedule<Usd>, quantity: Int, b
     :largest(largest) => largest >= quantity and schedule.total(largest) <= budget
     :unlimited => schedule.total(Int.max_value()) <= budget
   }
+}
+
+// Nobody pays more for less, except across a fall that the schedule lists.
+pub proof fn no_fall_is_hidden(schedule: Schedule<Usd>, quantity: Int) {
+  require schedule.extra(quantity, 1) succeeds and schedule.extra(quantity, 1) < 0
+
+  claim any cliff in schedule.cliffs() { cliff.quantity == quantity and cliff.kind is :fall }
 }

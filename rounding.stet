@@ -15,6 +15,8 @@ pub data Rounding { scale: Scale, mode: Round }
 
 // What rounding means, for an amount that isn't negative.
 pub spec fn Rounding.rounded(self, exact: Int) -> Int {
+  opaque
+
   coins = exact / @scale
   rest = exact % @scale
   goes_up = match @mode {

@@ -4,9 +4,9 @@ pub module
 
 must not panic
 
-part band, budget, ladder, meaning, quote
+part band, budget, cliffs, ladder, meaning, quote
 
-import ./rounding { Coins, Rounding, Scale, Ticks, splits_at }
+import ./rounding { Coins, Rounding, Scale, Ticks, more_never_rounds_to_less, splits_at }
 
 // The largest `per` that leaves room for every exact amount in 128 bits.
 pub const max_per = 1 << 32
@@ -100,6 +100,28 @@ pub fn Schedule.affordable(self, budget: Money) -> Affordable {
   claim @ladder.is_best_for(budget.units, result)
 
   @ladder.affordable(budget.units)
+}
+
+// Lists the boundaries where one more unit makes the total jump or fall, from the lowest up.
+pub fn Schedule.cliffs(self) -> List<Cliff<Money>> {
+  claim every cliff in result {
+    @ladder.is_cliff(cliff.kind, cliff.quantity, cliff.before.units, cliff.after.units)
+  }
+
+  claim every quantity: Int {
+    if @ladder.change_after(quantity) is not none {
+      any cliff in result { cliff.quantity == quantity }
+    }
+  }
+
+  claim every at in 1..result.size { result[at - 1].quantity < result[at].quantity }
+
+  @ladder.cliffs().map(cliff => Cliff<Money> {
+    kind: cliff.kind,
+    quantity: cliff.quantity,
+    before: Money.units(cliff.before),
+    after: Money.units(cliff.after),
+  })
 }
 
 fn ticks_in_coin(places: Size, per: Int) -> Scale fails ScheduleError {

@@ -1,0 +1,97 @@
+// Finds the boundaries where one more unit makes the total jump or fall.
+part of tiers
+
+// `before` is the total for `quantity`, which ends a band, and `after` is the total for one more.
+pub data Cliff<Money> { kind: CliffKind, quantity: Int, before: Money, after: Money }
+
+// - `jump`: the total is higher than if the extra unit had just been charged at its band's rate.
+// - `fall`: the total is lower than it was without the extra unit.
+pub type CliffKind = jump | fall
+
+fn Ladder.cliffs(self) -> List<Cliff<Int>> {
+  claim every cliff in result {
+    @is_cliff(cliff.kind, cliff.quantity, cliff.before, cliff.after)
+  }
+
+  claim every quantity: Int {
+    if @change_after(quantity) is not none {
+      any cliff in result { cliff.quantity == quantity }
+    }
+  }
+
+  claim every at in 1..result.size { result[at - 1].quantity < result[at].quantity }
+
+  var cliffs = List<Cliff<Int>>()
+  for band in 1..@bands.size {
+    invariant cliffs.size < band
+    invariant every cliff in cliffs {
+      @is_cliff(cliff.kind, cliff.quantity, cliff.before, cliff.after)
+        and cliff.quantity < end_of(@bands[band - 1])
+    }
+
+    invariant every done in 0..band - 1 {
+      boundary = end_of(@bands[done])
+      if @change_after(boundary) is not none {
+        any cliff in cliffs { cliff.quantity == boundary }
+      }
+    }
+
+    invariant every at in 1..cliffs.size { cliffs[at - 1].quantity < cliffs[at].quantity }
+
+    if @cliff_before(band) is some(cliff) { cliffs.push(cliff) }
+  }
+
+  prove every quantity: Int {
+    if @change_after(quantity) is not none {
+      @band_at(quantity) < @bands.size - 1 and quantity == end_of(@bands[@band_at(quantity)])
+    }
+  } by {
+    only_at_boundaries(self, quantity)
+  }
+
+  cliffs
+}
+
+// Returns the cliff between this band and the one before it, if there is one.
+fn Ladder.cliff_before(self, band: Size) -> Cliff<Int>? {
+  proved require 1 <= band < @bands.size
+  claim (result is none) == (@change_after(end_of(@bands[band - 1])) is none)
+  claim if result is some(cliff) {
+    cliff.quantity == end_of(@bands[band - 1])
+      and @is_cliff(cliff.kind, cliff.quantity, cliff.before, cliff.after)
+  }
+
+  quantity = @bands[band - 1].last()
+  prove @band_at(quantity) == band - 1 and @band_at(quantity + 1) == band
+
+  exact = @ticks_for(band - 1, quantity)
+  before = Int(@rounding.round(exact))
+  after = Int(@rounding.round(@ticks_for(band, quantity + 1)))
+  prove exact == @exact(quantity) and before == @billed(quantity) and after == @billed(quantity + 1)
+  prove covers(@bands, quantity) and covers(@bands, quantity + 1)
+  if after < before { return Cliff { kind: :fall, quantity, before, after } }
+
+  // This is rounded too, so that a coin which rounding alone adds isn't taken for a jump.
+  at_plain_rate = @rounding.round(exact + @bands[band].rate.units)
+  prove at_plain_rate
+    == @rounding.rounded(@exact(quantity) + @bands[@band_at(quantity + 1)].rate.units)
+  if after > at_plain_rate { Cliff { kind: :jump, quantity, before, after } } else { none }
+}
+
+// Within a band, one more unit adds between nothing and its rate.
+proof fn only_at_boundaries(ladder: Ladder, quantity: Int) {
+  require ladder.change_after(quantity) is not none
+  claim ladder.band_at(quantity) < ladder.bands.size - 1
+  claim quantity == end_of(ladder.bands[ladder.band_at(quantity)])
+
+  at = ladder.band_at(quantity)
+  if quantity < end_of(ladder.bands[at]) {
+    prove ladder.band_at(quantity + 1) == at
+    exact = ladder.exact(quantity)
+    next = ladder.exact(quantity + 1)
+    prove exact <= next <= exact + ladder.bands[at].rate.units
+    never_negative(ladder, quantity)
+    more_never_rounds_to_less(ladder.rounding, exact, next)
+    more_never_rounds_to_less(ladder.rounding, next, exact + ladder.bands[at].rate.units)
+  }
+}
