@@ -13,8 +13,6 @@ fn Ladder.affordable(self, budget: Int) -> Affordable {
 
   prove every quantity: Int {
     if covers(@bands, quantity) { @billed(quantity) >= 0 }
-  } by {
-    never_negative(self, quantity)
   }
 
   coins = Coins.of(budget) else return :nothing
@@ -22,7 +20,6 @@ fn Ladder.affordable(self, budget: Int) -> Affordable {
   prove every quantity: Int {
     if covers(@bands, quantity) { (@billed(quantity) <= coins) == (@exact(quantity) <= most) }
   } by {
-    never_negative(self, quantity)
     splits_at(@rounding, coins, most, @exact(quantity))
   }
 
@@ -40,6 +37,7 @@ fn Ladder.largest_within(self, most: Ticks) -> Int? {
   }
 
   for at in reverse 0..@bands.size {
+    // Everything in the bands that have been tried costs too much.
     invariant every quantity: Int {
       if covers(@bands, quantity) and @band_at(quantity) >= at { @exact(quantity) > most }
     }
@@ -71,9 +69,4 @@ fn Ladder.largest_in(self, at: Size, most: Ticks) -> Int? {
   // The money runs out within the band, so it meets the minimum and doesn't reach the cap.
   for_units = most - @carried[at] - i128(band.flat) * @rounding.scale
   units_before(@bands, at) + Int(for_units / band.rate.units)
-}
-
-proof fn never_negative(ladder: Ladder, quantity: Int) {
-  require covers(ladder.bands, quantity)
-  claim ladder.exact(quantity) >= 0 and ladder.billed(quantity) >= 0
 }

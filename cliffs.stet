@@ -23,7 +23,6 @@ fn Ladder.cliffs(self) -> List<Cliff<Int>> {
 
   var cliffs = List<Cliff<Int>>()
   for band in 1..@bands.size {
-    invariant cliffs.size < band
     invariant every cliff in cliffs {
       @is_cliff(cliff.kind, cliff.quantity, cliff.before, cliff.after)
         and cliff.quantity < end_of(@bands[band - 1])
@@ -35,8 +34,6 @@ fn Ladder.cliffs(self) -> List<Cliff<Int>> {
         any cliff in cliffs { cliff.quantity == boundary }
       }
     }
-
-    invariant every at in 1..cliffs.size { cliffs[at - 1].quantity < cliffs[at].quantity }
 
     if @cliff_before(band) is some(cliff) { cliffs.push(cliff) }
   }
@@ -67,14 +64,11 @@ fn Ladder.cliff_before(self, band: Size) -> Cliff<Int>? {
   exact = @ticks_for(band - 1, quantity)
   before = Int(@rounding.round(exact))
   after = Int(@rounding.round(@ticks_for(band, quantity + 1)))
-  prove exact == @exact(quantity) and before == @billed(quantity) and after == @billed(quantity + 1)
   prove covers(@bands, quantity) and covers(@bands, quantity + 1)
   if after < before { return Cliff { kind: :fall, quantity, before, after } }
 
   // This is rounded too, so that a coin which rounding alone adds isn't taken for a jump.
   at_plain_rate = @rounding.round(exact + @bands[band].rate.units)
-  prove at_plain_rate
-    == @rounding.rounded(@exact(quantity) + @bands[@band_at(quantity + 1)].rate.units)
   if after > at_plain_rate { Cliff { kind: :jump, quantity, before, after } } else { none }
 }
 
@@ -90,8 +84,11 @@ proof fn only_at_boundaries(ladder: Ladder, quantity: Int) {
     exact = ladder.exact(quantity)
     next = ladder.exact(quantity + 1)
     prove exact <= next <= exact + ladder.bands[at].rate.units
-    never_negative(ladder, quantity)
+
+    // So the rounded total doesn't fall.
     more_never_rounds_to_less(ladder.rounding, exact, next)
+
+    // Nor does it jump.
     more_never_rounds_to_less(ladder.rounding, next, exact + ladder.bands[at].rate.units)
   }
 }

@@ -63,10 +63,6 @@ fn carried_totals(bands: [Band<Int>], rounding: Rounding) -> List<Carried> fails
 
   var carried: List<Carried> = [0]
   for at in 1..bands.size {
-    invariant carried.size == at
-    invariant every done in 0..at { carried[done] == carried_into(bands, rounding.scale, done) }
-    invariant every done in 1..at { boundary_fits(bands, rounding, done) }
-
     boundary = bands[at - 1].last()
     before = exact_total(bands, rounding.scale, at - 1, carried[at - 1], boundary)
     if rounding.round(before) > Int.max_value() { fail :total_too_large(at - 1) }

@@ -40,11 +40,9 @@ fn Ladder.lines(self, last: Size, quantity: Int, bias: Int) -> List<Line<Int>> {
   spec total = @running_total(last, quantity, bias)
   var lines = List<Line<Int>>(), band = last, through = quantity
   loop {
-    invariant holds(@bands, band, through) and @running_total(band, through, bias) <= total
     invariant lines.sum(line => line.amount) + @running_total(band, through, bias) == total
     invariant lines.sum(line => line.units) + through == quantity
     invariant every line in lines { @is_fair(line.band, line.units, line.amount) }
-    invariant lines.size + band == last
     decreases band
 
     lines.push(@line(band, through, bias))

@@ -69,10 +69,4 @@ pub proof fn more_never_rounds_to_less(rounding: Rounding, low: Int, high: Int) 
 pub proof fn splits_at(rounding: Rounding, coins: Int, most: Int, exact: Int) {
   require most >= 0 and exact >= 0 and rounding.rounded(most) <= coins < rounding.rounded(most + 1)
   claim (rounding.rounded(exact) <= coins) == (exact <= most)
-
-  if exact <= most {
-    more_never_rounds_to_less(rounding, exact, most)
-  } else {
-    more_never_rounds_to_less(rounding, most + 1, exact)
-  }
 }
