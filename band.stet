@@ -77,6 +77,8 @@ fn fault_in(bands: [Band<Int>], at: Size) -> ScheduleError? {
 fn charge(band: Band<Int>, units: Int, scale: Scale) -> i128 {
   proved require has_sound_prices(band) and units >= 0
   claim result == charge_of(band, units, scale)
+
+  // A rate times a quantity is below 2^126, and an amount of money is no more than a Carried.
   claim 0 <= result <= (1 << 126) + (1 << 125) - (1 << 121)
 
   raised = max(metered(band, units, scale), i128(band.minimum) * scale)

@@ -13,7 +13,8 @@ type Ladder { bands: List<Band<Int>>, rounding: Rounding, carried: List<Carried>
   claim every at in 0..@bands.size { @carried[at] == carried_into(@bands, @rounding.scale, at) }
   claim every at in 1..@bands.size { boundary_fits(@bands, @rounding, at) }
 
-// The ticks in a total that money can hold.
+// The ticks in a total that money can hold. The limit is a little over 2^63 coins at the largest
+// scale.
 type Carried = i128 where 0 <= it <= (1 << 125) - (1 << 121)
 
 spec fn carried_into(bands: [Band<Int>], scale: Int, at: Int) -> Int {

@@ -48,6 +48,9 @@ pub fn Schedule.new(
 pub fn Schedule.band_of(self, quantity: Int) -> Size fails QuantityError {
   claim succeeds == covers(@ladder.bands, quantity)
   claim if succeeds { holds(@ladder.bands, result, quantity) }
+  claim if succeeds {
+    every at in 0..@ladder.bands.size { at == result or not holds(@ladder.bands, at, quantity) }
+  }
 
   @ladder.band_of(quantity)
 }
