@@ -16,3 +16,11 @@
 5. The quantity that I'm told I can afford is within my budget, and no larger one is, even where a bigger order costs less.
 6. Every place where one more unit makes my total jump or fall is listed, and no other.
 7. A number that's out of range is refused. It never gives a wrong amount or a crash.
+
+## Other rules
+- A line is the step between two rounded running totals, so a part of a cent that one line loses goes to the next. Two bands with the same exact charge can differ by a cent.
+- A band that's reached has a line even if it charges nothing.
+- A budget is compared with the rounded total. A negative budget covers nothing.
+- A jump or a fall that's too small to change the rounded total isn't listed, and nor is the end of the last band.
+- `extra` takes a negative `added`, as long as the quantity that's left is in a band.
+- A schedule is refused if money can't hold the total on either side of one of its boundaries.
