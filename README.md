@@ -71,4 +71,4 @@ The arithmetic is proved for any number of decimal places. The thin layer that c
 - Which error a refusal gives, and its wording.
 - That the public `new` accepts every sound schedule. The check that it calls is proved to.
 
-tests/model.tests also compares totals, quotes, extra amounts, budgets and cliffs with a plain model that uses integers of any size.
+tests/model.tests also compares totals, quotes, extra amounts, budgets and cliffs with a plain model that uses integers of any size, on money with 0, 2, 3, 8 and 9 places.

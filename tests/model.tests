@@ -3,23 +3,36 @@
 import big { Integer }
 import tiers { Affordable, Band, Basis, Cliff, Rate, Schedule }
 
+type Yen = Decimal(0)
 type Usd = Decimal(2)
+type Dinar = Decimal(3)
+type Bitcoin = Decimal(8)
+type Nano = Decimal(9)
 
-data Model { bands: List<Band<Usd>>, per: Int, rounding: Round }
+// The fewest and the most places that money can have, and some that are used in between.
+type Currency = yen | usd | dinar | bitcoin | nano
 
-// Exact amounts are in billionths of a dollar, times `per`.
-fn Model.exact(self, amount: Usd) -> Integer {
-  Integer.from_int(amount.units).mul_int(10_000_000).mul_int(@per)
+data Model<Money: Decimal> { bands: List<Band<Money>>, per: Int, rounding: Round }
+
+// Exact amounts are in billionths of the money's smallest unit, times `per`.
+fn Model.exact(self, amount: Money) -> Integer {
+  Integer.from_int(amount.units).mul_int(1_000_000_000).mul_int(@per)
 }
 
-// Returns none if the amount is too large for a Usd.
-fn Model.round(self, exact: Integer) -> Usd? {
-  cents = exact.div_rounded(@exact(0.01), @rounding) else panic("a cent isn't 0")
-  Usd.units(try cents.to_int())
+fn Model.coin(self) -> Integer { @exact(Money.units(1)) }
+
+fn Model.at_rate(self, band: Band<Money>, units: Int) -> Integer {
+  Integer.from_int(band.rate.units).mul_int(10.pow(Money.places)).mul_int(units)
 }
 
-fn Model.charge(self, band: Band<Usd>, units: Int) -> Integer {
-  plain = Integer.from_int(band.rate.units).mul_int(units).add(@exact(band.flat))
+// Returns none if the amount is too large for the money.
+fn Model.round(self, exact: Integer) -> Money? {
+  coins = exact.div_rounded(@coin(), @rounding) else panic("a coin isn't 0")
+  Money.units(try coins.to_int())
+}
+
+fn Model.charge(self, band: Band<Money>, units: Int) -> Integer {
+  plain = @at_rate(band, units).add(@exact(band.flat))
   if plain.compare(@exact(band.minimum)) < 0 { return @exact(band.minimum) }
   if band.cap is some(cap) and plain.compare(@exact(cap)) > 0 { @exact(cap) } else { plain }
 }
@@ -45,19 +58,23 @@ fn Model.exact_total(self, quantity: Int) -> Integer {
   total
 }
 
-fn Model.total(self, quantity: Int) -> Usd? { @round(@exact_total(quantity)) }
+fn Model.total(self, quantity: Int) -> Money? { @round(@exact_total(quantity)) }
 
-fn Model.cliff_after(self, quantity: Int) -> Cliff<Usd>? {
+fn Model.cliff_after(self, quantity: Int) -> Cliff<Money>? {
   before = try @total(quantity)
   after = try @total(quantity + 1)
   if after < before { return Cliff { kind: :fall, quantity, before, after } }
 
   line = @charges(quantity + 1).last() else panic("every quantity has a line")
-  smooth = try @round(@exact_total(quantity).add_int(@bands[line.band].rate.units))
+  smooth = try @round(@exact_total(quantity).add(@at_rate(@bands[line.band], 1)))
   if after > smooth { Cliff { kind: :jump, quantity, before, after } } else { none }
 }
 
-fn expect_same_quote(schedule: Schedule<Usd>, model: Model, quantity: Int) {
+fn expect_same_quote<Money: Decimal>(
+  schedule: Schedule<Money>,
+  model: Model<Money>,
+  quantity: Int,
+) {
   total = model.total(quantity) else {
     expect schedule.quote(quantity) fails :too_large
     return
@@ -72,26 +89,28 @@ fn expect_same_quote(schedule: Schedule<Usd>, model: Model, quantity: Int) {
 
   for at, line in quote.lines {
     error = model.exact(line.amount).sub(charges[at].exact)
-    expect error.abs().compare(model.exact(0.01)) < 0
+    expect error.abs().compare(model.coin()) < 0
   }
 }
 
-// Narrow bands, with prices in quarters of a cent, so that ties and limits are often met.
+// Narrow bands, with prices in quarters of a coin, so that ties and limits are often met.
 type Few = Int where 0 <= it <= 12
 type SmallPer = Int where 1 <= it <= 3
 data SmallBand { basis: Basis, width: Few, rate: Few, flat: Few, minimum: Few, above_minimum: Few? }
 
-fn small_model(first: SmallBand, rest: [SmallBand], per: Int, rounding: Round) -> Model {
-  var bands = List<Band<Usd>>(), end = -1
-  for small in [first] + rest.first_items(5) {
+fn small_model<Money: Decimal>(smalls: [SmallBand], per: Int, rounding: Round) -> Model<Money> {
+  // With 8 or 9 places, no rate is exactly a quarter of a coin, so this takes the next one up.
+  quarter_coin = 10.pow(9 - Money.places).ceil_div(4)
+  var bands = List<Band<Money>>(), end = -1
+  for small in smalls {
     end += small.width + 1
     bands.push(Band {
       basis: small.basis,
       up_to: end,
-      rate: Rate.units(small.rate * 2_500_000),
-      flat: Usd.units(small.flat),
-      minimum: Usd.units(small.minimum),
-      cap: small.above_minimum.map(above => Usd.units(small.minimum + above)),
+      rate: Rate.units(small.rate * quarter_coin),
+      flat: Money.units(small.flat),
+      minimum: Money.units(small.minimum),
+      cap: small.above_minimum.map(above => Money.units(small.minimum + above)),
     })
   }
 
@@ -104,8 +123,18 @@ test "a small schedule agrees with the model at every quantity and budget" (
   per: SmallPer,
   rounding: Round,
 ) {
-  model = small_model(first, rest, per, rounding)
-  schedule = Schedule<Usd>.new(model.bands, per, rounding)
+  smalls = [first] + rest.first_items(5)
+  match each(Currency.all) {
+    :yen => expect_same_everywhere(small_model<Yen>(smalls, per, rounding))
+    :usd => expect_same_everywhere(small_model<Usd>(smalls, per, rounding))
+    :dinar => expect_same_everywhere(small_model<Dinar>(smalls, per, rounding))
+    :bitcoin => expect_same_everywhere(small_model<Bitcoin>(smalls, per, rounding))
+    :nano => expect_same_everywhere(small_model<Nano>(smalls, per, rounding))
+  }
+}
+
+fn expect_same_everywhere<Money: Decimal>(model: Model<Money>) {
+  schedule = Schedule<Money>.new(model.bands, model.per, model.rounding)
   end = model.bands.last()?.up_to else panic("every small band has an end")
   totals = List.filled_by(end + 1, n => model.total(n) else panic("small totals fit"))
 
@@ -114,8 +143,8 @@ test "a small schedule agrees with the model at every quantity and budget" (
     expect schedule.extra(quantity, end - quantity) == totals[end] - totals[quantity]
   }
 
-  for cents in -1..=(totals.max() else 0).units + 1 {
-    budget = Usd.units(cents)
+  for coins in -1..=(totals.max() else 0).units + 1 {
+    budget = Money.units(coins)
     largest = totals.find_last_where(total => total <= budget)
     expect schedule.affordable(budget) == (largest.map(n => Affordable.largest(n)) else :nothing)
   }
@@ -129,38 +158,55 @@ type AnyPer = Int where 1 <= it <= tiers.max_per
 type Boundary = Int where 0 <= it < Int.max_value()
 data LargeBand { basis: Basis, rate: Natural, flat: Natural, minimum: Natural, cap: Natural? }
 
-fn LargeBand.band(self, up_to: Int?) -> Band<Usd> {
+fn LargeBand.band<Money: Decimal>(self, up_to: Int?) -> Band<Money> {
   Band {
     basis: @basis,
     up_to,
     rate: Rate.units(@rate),
-    flat: Usd.units(@flat),
-    minimum: Usd.units(@minimum),
-    cap: @cap.map(cap => Usd.units(max(cap, @minimum))),
+    flat: Money.units(@flat),
+    minimum: Money.units(@minimum),
+    cap: @cap.map(cap => Money.units(max(cap, @minimum))),
   }
 }
 
-test "huge numbers agree with the model, or are refused because money can't hold them" (
+// Two bands, the second of which has no end, and a quantity and a budget to try on them.
+data LargeCase {
   low: LargeBand,
   high: LargeBand,
   boundary: Boundary,
   per: AnyPer,
   rounding: Round,
   quantity: Natural,
-  cents: Natural,
+  coins: Natural,
+}
+
+test "huge numbers agree with the model, or are refused because money can't hold them" (
+  large: LargeCase,
 ) {
-  model = Model { bands: [low.band(boundary), high.band(none)], per, rounding }
+  match each(Currency.all) {
+    :yen => expect_same_or_refused<Yen>(large)
+    :usd => expect_same_or_refused<Usd>(large)
+    :dinar => expect_same_or_refused<Dinar>(large)
+    :bitcoin => expect_same_or_refused<Bitcoin>(large)
+    :nano => expect_same_or_refused<Nano>(large)
+  }
+}
+
+fn expect_same_or_refused<Money: Decimal>(large: LargeCase) {
+  LargeCase { low, high, boundary, per, rounding, quantity, coins } = large
+  bands = [low.band<Money>(boundary), high.band<Money>(none)]
+  model = Model<Money> { bands, per, rounding }
   if model.total(boundary) is none or model.total(boundary + 1) is none {
-    expect Schedule<Usd>.new(model.bands, per, rounding) fails :total_too_large(_)
+    expect Schedule<Money>.new(model.bands, per, rounding) fails :total_too_large(_)
     return
   }
 
-  schedule = Schedule<Usd>.new(model.bands, per, rounding)
+  schedule = Schedule<Money>.new(model.bands, per, rounding)
   expect_same_quote(schedule, model, quantity)
   expect schedule.cliffs() == [boundary].filter_map(n => model.cliff_after(n))
 
   // A band's total never falls, so a larger quantity would have to be the next, or start a band.
-  budget = Usd.units(cents)
+  budget = Money.units(coins)
   largest = match schedule.affordable(budget) {
     :nothing => -1
     :largest(n) => n
@@ -172,7 +218,7 @@ test "huge numbers agree with the model, or are refused because money can't hold
   expect largest > boundary or not model.is_within(budget, boundary + 1)
 }
 
-fn Model.is_within(self, budget: Usd, quantity: Int) -> Bool {
+fn Model.is_within(self, budget: Money, quantity: Int) -> Bool {
   @total(quantity) is some(total) and total <= budget
 }
 
