@@ -55,7 +55,7 @@ A call fails with a `QuantityError` if a quantity is negative or past the last b
 **Quantities are whole numbers.** For fractions, count a smaller unit, and pass how many of those each rate is for as `per`, up to 2^32. A commission of 2.5% on sales that are counted in cents is `rate: 0.025` with `per: 100`. Ten cents a minute, counted in seconds, is `rate: 0.10` with `per: 60`.
 
 ## What's proved
-For every schedule, quantity, budget and rounding mode, against the definitions in meaning.stet:
+For every schedule, quantity, budget, rounding mode and number of decimal places, against the definitions in meaning.stet:
 - A total is the exact amount that the bands describe, rounded once. It's only refused if the quantity has no band or the total doesn't fit.
 - A quantity from 0 to the schedule's end is in exactly one band.
 - A quote's lines add up to its total, and their units add up to its quantity. Each line is less than a cent (or your money's smallest unit) from its band's exact charge for those units, and is within the band's minimum and cap.
@@ -63,8 +63,6 @@ For every schedule, quantity, budget and rounding mode, against the definitions 
 - The affordable quantity is within the budget and no larger one is, even where the total falls. `:nothing` means that no quantity is.
 - The cliffs are in order, have the right kinds and totals, and are exactly the quantities where one more unit makes the total jump or fall.
 - No call overflows or panics.
-
-The arithmetic is proved for any number of decimal places. The thin layer that converts to and from your `Money` is proved here for `Decimal(2)`.
 
 ## What's only tested
 - Which bands a quote has lines for, their order, and each line's `limit`.

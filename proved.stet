@@ -1,18 +1,11 @@
-// This file is only here for its proofs. The package's users can't import it.
+// Rules about several calls, in the words of somebody who uses the package. They follow from the
+// calls' own claims, so one type of money will do. The package's users can't import this file.
+
+part every_money
+
 import ./tiers { Band, Schedule }
 
 pub type Usd = Decimal(2)
-
-// A generic function's claims are proved for the types that the package calls it with.
-pub fn call_each_method(bands: [Band<Usd>], per: Int, rounding: Round, quantity: Int) {
-  schedule = Schedule<Usd>.new(bands, per, rounding)
-  _ = schedule.band_of(quantity)
-  _ = schedule.total(quantity)
-  _ = schedule.quote(quantity)
-  _ = schedule.extra(quantity, 1)
-  _ = schedule.affordable(10)
-  _ = schedule.cliffs()
-}
 
 // Somebody who pays as they go ends up paying the same as somebody who orders it all at once.
 pub proof fn steps_add_up(schedule: Schedule<Usd>, quantity: Int, added: Int) {
