@@ -58,6 +58,7 @@ A call fails with a `QuantityError` if a quantity is negative or past the last b
 For every schedule, quantity, budget, rounding mode and number of decimal places, against the definitions in meaning.stet:
 - A total is the exact amount that the bands describe, rounded once. It's only refused if the quantity has no band or the total doesn't fit.
 - A quantity from 0 to the schedule's end is in exactly one band.
+- A quote has one line for each band that's part of its total, and no other, in band order. Each line has exactly its own band's units, so none is charged twice, left out or put in the wrong band.
 - A quote's lines add up to its total, and their units add up to its quantity. Each line is less than a cent (or your money's smallest unit) from its band's exact charge for those units, and is within the band's minimum and cap.
 - A total plus the extra amount is the total of the combined quantity.
 - The affordable quantity is within the budget and no larger one is, even where the total falls. `:nothing` means that no quantity is.
@@ -65,7 +66,7 @@ For every schedule, quantity, budget, rounding mode and number of decimal places
 - No call overflows or panics.
 
 ## What's only tested
-- Which bands a quote has lines for, their order, and each line's `limit`.
+- Each line's `limit`.
 - Which error a refusal gives, and its wording.
 - That the public `new` accepts every sound schedule. The check that it calls is proved to.
 

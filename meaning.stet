@@ -85,6 +85,26 @@ spec fn Ladder.can_bill(self, quantity: Int) -> Bool {
   covers(@bands, quantity) and @billed(quantity) <= Int.max_value()
 }
 
+// Whether a band's charge is part of a quantity's total. The quantity has to reach that band, and
+// no later one that replaces it.
+spec fn is_charged(bands: [Band<Int>], at: Int, quantity: Int) -> Bool {
+  0 <= at < bands.size and start_of(bands, at) <= quantity and every later in at + 1..bands.size {
+    bands[later].basis is :graduated or quantity < start_of(bands, later)
+  }
+}
+
+// How many of a quantity's units a band charges for. A graduated band takes those that are within
+// it, and a whole-quantity band takes the earlier ones too.
+spec fn units_in(bands: [Band<Int>], at: Int, quantity: Int) -> Int {
+  if not (0 <= at < bands.size) { return 0 }
+  through = min(quantity, end_of(bands[at]))
+  if at == 0 or bands[at].basis is :whole_quantity {
+    through
+  } else {
+    through - end_of(bands[at - 1])
+  }
+}
+
 // Whether a line is less than a coin from its band's exact charge, and within the band's limits.
 spec fn Ladder.is_fair(self, band: Int, units: Int, amount: Int) -> Bool {
   if not (0 <= band < @bands.size) { return false }

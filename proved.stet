@@ -7,6 +7,27 @@ import ./tiers { Band, Schedule }
 
 pub type Usd = Decimal(2)
 
+// Somebody who counts off their units down a quote finds each one on its own band's line. Only the
+// first line can take in the units of earlier bands, as a whole-quantity band does.
+pub proof fn no_unit_is_on_the_wrong_line(schedule: Schedule<Usd>, quantity: Int, at: Int) {
+  spec lines = schedule.quote(quantity).lines
+  spec counted = lines[..at + 1].sum(line => line.units)
+
+  require schedule.quote(quantity) succeeds and 0 <= at < lines.size
+  decreases at
+
+  // A line ends in its own band, and the next unit is in the next line's.
+  claim schedule.band_of(counted) == lines[at].band
+  claim if at + 1 < lines.size { schedule.band_of(counted + 1) == lines[at + 1].band }
+
+  if at > 0 { no_unit_is_on_the_wrong_line(schedule, quantity, at - 1) }
+  prove counted == lines[..at].sum(line => line.units) + lines[at].units
+  prove lines[at].band == lines[0].band + at and lines[at].units >= 0
+  prove if at + 1 < lines.size { lines[at + 1].band == lines[at].band + 1 }
+  prove if at > 0 { lines[at].band == lines[at - 1].band + 1 }
+  prove 0 <= counted <= quantity
+}
+
 // Somebody who pays as they go ends up paying the same as somebody who orders it all at once.
 pub proof fn steps_add_up(schedule: Schedule<Usd>, quantity: Int, added: Int) {
   require schedule.total(quantity) succeeds and schedule.extra(quantity, added) succeeds

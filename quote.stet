@@ -20,13 +20,40 @@ fn Ladder.quote(self, quantity: Int) -> Quote<Int> fails QuantityError {
     every line in result.lines { @is_fair(line.band, line.units, line.amount) }
   }
 
+  // No band is left out.
+  claim if succeeds {
+    every band: Int {
+      if is_charged(@bands, band, quantity) {
+        any line in result.lines { line.band == band }
+      }
+    }
+  }
+
+  // They're in order, and none is there twice.
+  claim if succeeds {
+    every at, line in result.lines { line.band == result.lines[0].band + at }
+  }
+
+  // No other band has a line, and each line has its own band's units.
+  claim if succeeds {
+    every line in result.lines {
+      is_charged(@bands, line.band, quantity)
+        and line.units == units_in(@bands, line.band, quantity)
+    }
+  }
+
   total = @total(quantity)
   last = @band_of(quantity)
 
   // Every running total gets the same bias. If each were rounded half to even for itself, a line of
   // exactly 1 coin between 0.5 and 1.5 would be billed as 2, which could pass its band's cap.
   bias = @rounding.bias(@ticks_for(last, quantity))
-  Quote { lines: @lines(last, quantity, bias), total }
+  lines = @lines(last, quantity, bias)
+  prove every band: Int {
+    if is_charged(@bands, band, quantity) { lines[band - lines[0].band].band == band }
+  }
+
+  Quote { lines, total }
 }
 
 // Works back from a quantity's band, to the first band that's part of its total.
@@ -36,6 +63,14 @@ fn Ladder.lines(self, last: Size, quantity: Int, bias: Int) -> List<Line<Int>> {
   claim result.sum(line => line.amount) == @running_total(last, quantity, bias)
   claim result.sum(line => line.units) == quantity
   claim every line in result { @is_fair(line.band, line.units, line.amount) }
+  claim every line in result { line.units == units_in(@bands, line.band, quantity) }
+
+  // The lines are for a run of bands that ends with the last, and those are the ones that charge.
+  claim 1 <= result.size <= last + 1
+  claim every at, line in result { line.band == last + 1 - result.size + at }
+  claim every band: Int {
+    is_charged(@bands, band, quantity) == (last - result.size < band <= last)
+  }
 
   spec total = @running_total(last, quantity, bias)
   var lines = List<Line<Int>>(), band = last, through = quantity
@@ -43,6 +78,10 @@ fn Ladder.lines(self, last: Size, quantity: Int, bias: Int) -> List<Line<Int>> {
     invariant lines.sum(line => line.amount) + @running_total(band, through, bias) == total
     invariant lines.sum(line => line.units) + through == quantity
     invariant every line in lines { @is_fair(line.band, line.units, line.amount) }
+    invariant every line in lines { line.units == units_in(@bands, line.band, quantity) }
+    invariant band == last - lines.size and through == min(quantity, end_of(@bands[band]))
+    invariant every at, line in lines { line.band == last - at }
+    invariant every later in band + 1..=last { @bands[later].basis is :graduated }
     decreases band
 
     lines.push(@line(band, through, bias))
@@ -57,7 +96,7 @@ fn Ladder.lines(self, last: Size, quantity: Int, bias: Int) -> List<Line<Int>> {
 fn Ladder.line(self, band: Size, through: Int, bias: Int) -> Line<Int> {
   proved require holds(@bands, band, through) and 0 <= bias < @rounding.scale
   proved require @running_total(band, through, bias) <= Int.max_value()
-  claim result.band == band and result.units == through - units_before(@bands, band)
+  claim result.band == band and result.units == units_in(@bands, band, through)
   claim result.amount >= 0 and @is_fair(band, result.units, result.amount)
   claim result.amount
     == @running_total(band, through, bias) - (@carried[band] + bias) / @rounding.scale

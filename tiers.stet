@@ -76,6 +76,28 @@ pub fn Schedule.quote(self, quantity: Int) -> Quote<Money> fails QuantityError {
     every line in result.lines { @ladder.is_fair(line.band, line.units, line.amount.units) }
   }
 
+  // No band is left out.
+  claim if succeeds {
+    every band: Int {
+      if is_charged(@ladder.bands, band, quantity) {
+        any line in result.lines { line.band == band }
+      }
+    }
+  }
+
+  // They're in order, and none is there twice.
+  claim if succeeds {
+    every at, line in result.lines { line.band == result.lines[0].band + at }
+  }
+
+  // No other band has a line, and each line has its own band's units.
+  claim if succeeds {
+    every line in result.lines {
+      is_charged(@ladder.bands, line.band, quantity)
+        and line.units == units_in(@ladder.bands, line.band, quantity)
+    }
+  }
+
   quote = @ladder.quote(quantity)
   lines = quote.lines.map(line => Line<Money> {
     band: line.band,
