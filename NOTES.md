@@ -20,6 +20,7 @@
 ## Other rules
 - A line is the step between two rounded running totals, so a part of a cent that one line loses goes to the next. Two bands with the same exact charge can differ by a cent.
 - A band that's reached has a line even if it charges nothing.
+- A line's `limit` goes by the exact charge, before rounding. A charge that just equals the minimum or the cap has none.
 - A budget is compared with the rounded total. A negative budget covers nothing.
 - A jump or a fall that's too small to change the rounded total isn't listed, and nor is the end of the last band.
 - `extra` takes a negative `added`, as long as the quantity that's left is in a band.

@@ -60,13 +60,13 @@ For every schedule, quantity, budget, rounding mode and number of decimal places
 - A quantity from 0 to the schedule's end is in exactly one band.
 - A quote has one line for each band that's part of its total, and no other, in band order. Each line has exactly its own band's units, so none is charged twice, left out or put in the wrong band.
 - A quote's lines add up to its total, and their units add up to its quantity. Each line is less than a cent (or your money's smallest unit) from its band's exact charge for those units, and is within the band's minimum and cap.
+- A line has a `limit` exactly when its band's minimum or cap changed its exact charge, and its amount is then that minimum or cap.
 - A total plus the extra amount is the total of the combined quantity.
 - The affordable quantity is within the budget and no larger one is, even where the total falls. `:nothing` means that no quantity is.
 - The cliffs are in order, have the right kinds and totals, and are exactly the quantities where one more unit makes the total jump or fall.
 - No call overflows or panics.
 
 ## What's only tested
-- Each line's `limit`.
 - Which error a refusal gives, and its wording.
 - That the public `new` accepts every sound schedule. The check that it calls is proved to.
 

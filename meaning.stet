@@ -113,6 +113,18 @@ spec fn Ladder.is_fair(self, band: Int, units: Int, amount: Int) -> Bool {
     and @bands[band].minimum <= amount <= (@bands[band].cap else amount)
 }
 
+// Whether a line says truly which limit changed its charge, if either did. One that names a limit
+// charges exactly that, with no rounding.
+spec fn Ladder.is_labeled(self, band: Int, units: Int, amount: Int, limit: Limit?) -> Bool {
+  if not (0 <= band < @bands.size) { return false }
+  prices = @bands[band]
+  scale = @rounding.scale
+  plain = prices.flat * scale + prices.rate.units * units
+  if plain < prices.minimum * scale { return limit is :minimum and amount == prices.minimum }
+  if prices.cap is some(cap) and plain > cap * scale { return limit is :cap and amount == cap }
+  limit is none
+}
+
 // Whether an answer is within the budget, and no larger quantity is.
 spec fn Ladder.is_best_for(self, budget: Int, answer: Affordable) -> Bool {
   largest = match answer {

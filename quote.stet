@@ -20,6 +20,10 @@ fn Ladder.quote(self, quantity: Int) -> Quote<Int> fails QuantityError {
     every line in result.lines { @is_fair(line.band, line.units, line.amount) }
   }
 
+  claim if succeeds {
+    every line in result.lines { @is_labeled(line.band, line.units, line.amount, line.limit) }
+  }
+
   // No band is left out.
   claim if succeeds {
     every band: Int {
@@ -63,6 +67,7 @@ fn Ladder.lines(self, last: Size, quantity: Int, bias: Int) -> List<Line<Int>> {
   claim result.sum(line => line.amount) == @running_total(last, quantity, bias)
   claim result.sum(line => line.units) == quantity
   claim every line in result { @is_fair(line.band, line.units, line.amount) }
+  claim every line in result { @is_labeled(line.band, line.units, line.amount, line.limit) }
   claim every line in result { line.units == units_in(@bands, line.band, quantity) }
 
   // The lines are for a run of bands that ends with the last, and those are the ones that charge.
@@ -78,6 +83,7 @@ fn Ladder.lines(self, last: Size, quantity: Int, bias: Int) -> List<Line<Int>> {
     invariant lines.sum(line => line.amount) + @running_total(band, through, bias) == total
     invariant lines.sum(line => line.units) + through == quantity
     invariant every line in lines { @is_fair(line.band, line.units, line.amount) }
+    invariant every line in lines { @is_labeled(line.band, line.units, line.amount, line.limit) }
     invariant every line in lines { line.units == units_in(@bands, line.band, quantity) }
     invariant band == last - lines.size and through == min(quantity, end_of(@bands[band]))
     invariant every at, line in lines { line.band == last - at }
@@ -98,6 +104,7 @@ fn Ladder.line(self, band: Size, through: Int, bias: Int) -> Line<Int> {
   proved require @running_total(band, through, bias) <= Int.max_value()
   claim result.band == band and result.units == units_in(@bands, band, through)
   claim result.amount >= 0 and @is_fair(band, result.units, result.amount)
+  claim @is_labeled(band, result.units, result.amount, result.limit)
   claim result.amount
     == @running_total(band, through, bias) - (@carried[band] + bias) / @rounding.scale
 

@@ -76,6 +76,12 @@ pub fn Schedule.quote(self, quantity: Int) -> Quote<Money> fails QuantityError {
     every line in result.lines { @ladder.is_fair(line.band, line.units, line.amount.units) }
   }
 
+  claim if succeeds {
+    every line in result.lines {
+      @ladder.is_labeled(line.band, line.units, line.amount.units, line.limit)
+    }
+  }
+
   // No band is left out.
   claim if succeeds {
     every band: Int {

@@ -1,7 +1,7 @@
 // Compares the package with a plain model, which keeps exact amounts in integers of any size and
 // finds budgets and cliffs by trying every quantity.
 import big { Integer }
-import tiers { Affordable, Band, Basis, Cliff, Rate, Schedule }
+import tiers { Affordable, Band, Basis, Cliff, Limit, Rate, Schedule }
 
 type Yen = Decimal(0)
 type Usd = Decimal(2)
@@ -31,13 +31,15 @@ fn Model.round(self, exact: Integer) -> Money? {
   Money.units(try coins.to_int())
 }
 
-fn Model.charge(self, band: Band<Money>, units: Int) -> Integer {
+// Returns a band's exact charge, and the limit that changed it.
+fn Model.charge(self, band: Band<Money>, units: Int) -> (Integer, Limit?) {
   plain = @at_rate(band, units).add(@exact(band.flat))
-  if plain.compare(@exact(band.minimum)) < 0 { return @exact(band.minimum) }
-  if band.cap is some(cap) and plain.compare(@exact(cap)) > 0 { @exact(cap) } else { plain }
+  if plain.compare(@exact(band.minimum)) < 0 { return (@exact(band.minimum), :minimum) }
+  if band.cap is some(cap) and plain.compare(@exact(cap)) > 0 { return (@exact(cap), :cap) }
+  (plain, none)
 }
 
-data Charge { band: Size, units: Int, exact: Integer }
+data Charge { band: Size, units: Int, exact: Integer, limit: Limit? }
 
 fn Model.charges(self, quantity: Int) -> List<Charge> {
   var charges = List<Charge>()
@@ -45,7 +47,8 @@ fn Model.charges(self, quantity: Int) -> List<Charge> {
     if band.basis is :whole_quantity { charges.clear() }
     through = min(quantity, band.up_to else quantity)
     units = through - charges.sum(charge => charge.units)
-    charges.push(Charge { band: at, units, exact: @charge(band, units) })
+    (exact, limit) = @charge(band, units)
+    charges.push(Charge { band: at, units, exact, limit })
     if through == quantity { break }
   }
 
@@ -84,8 +87,8 @@ fn expect_same_quote<Money: Decimal>(
   charges = model.charges(quantity)
   expect schedule.total(quantity) == total and quote.total == total
   expect quote.lines.sum(line => line.amount) == total
-  expect quote.lines.map(line => (line.band, line.units))
-    == charges.map(charge => (charge.band, charge.units))
+  expect quote.lines.map(line => (line.band, line.units, line.limit))
+    == charges.map(charge => (charge.band, charge.units, charge.limit))
 
   for at, line in quote.lines {
     error = model.exact(line.amount).sub(charges[at].exact)

@@ -37,6 +37,15 @@ test "a line says when a minimum or a cap changed it" {
   expect mixed().quote(18).lines[1] == Line<Usd> { band: 1, units: 8, amount: 15, limit: :cap }
 }
 
+test "a limit is judged on the exact charge, even if rounding would hide the difference" {
+  band = Band<Usd> { basis: :graduated, rate: 0.001, minimum: 1, cap: 1 }
+  schedule = Schedule<Usd>.new([band], rounding: each(Round.all))
+  expect schedule.quote(999).lines
+    == [Line<Usd> { band: 0, units: 999, amount: 1, limit: :minimum }]
+  expect schedule.quote(1000).lines == [Line<Usd> { band: 0, units: 1000, amount: 1 }]
+  expect schedule.quote(1001).lines == [Line<Usd> { band: 0, units: 1001, amount: 1, limit: :cap }]
+}
+
 test "lines that would each round to nothing still add up to the total" {
   bands = [1, 2, 3, 4].map(up_to => Band<Usd> { basis: :graduated, up_to, rate: 0.004 })
   quote = Schedule<Usd>.new(bands).quote(4)
