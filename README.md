@@ -56,6 +56,7 @@ A call fails with a `QuantityError` if a quantity is negative or past the last b
 
 ## What's proved
 For every schedule, quantity, budget, rounding mode and number of decimal places, against the definitions in meaning.stet:
+- `new` keeps the bands as they were given, and accepts every sound schedule and no other. In a sound one there's at least one band, each has a quantity of its own, no price is negative, no minimum is above its cap, `per` and the places are in range, and `Money` can hold the totals on both sides of each boundary.
 - A total is the exact amount that the bands describe, rounded once. It's only refused if the quantity has no band or the total doesn't fit.
 - A quantity from 0 to the schedule's end is in exactly one band.
 - A quote has one line for each band that's part of its total, and no other, in band order. Each line has exactly its own band's units, so none is charged twice, left out or put in the wrong band.
@@ -68,6 +69,5 @@ For every schedule, quantity, budget, rounding mode and number of decimal places
 
 ## What's only tested
 - Which error a refusal gives, and its wording.
-- That the public `new` accepts every sound schedule. The check that it calls is proved to.
 
 tests/model.tests also compares totals, quotes, extra amounts, budgets and cliffs with a plain model that uses integers of any size, on money with 0, 2, 3, 8 and 9 places.

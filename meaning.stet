@@ -64,6 +64,26 @@ spec fn boundary_fits(bands: [Band<Int>], rounding: Rounding, at: Int) -> Bool {
     and billed_in(bands, rounding, at, start_of(bands, at)) <= Int.max_value()
 }
 
+// The user's bands, with their money counted in coins.
+spec fn as_coins<Money: Decimal>(bands: [Band<Money>]) -> [Band<Int>] {
+  bands.map(band => Band<Int> {
+    basis: band.basis,
+    up_to: band.up_to,
+    rate: band.rate,
+    flat: band.flat.units,
+    minimum: band.minimum.units,
+    cap: band.cap?.units,
+  })
+}
+
+// Whether there has to be a schedule with these bands, for money with this many places. The limits
+// are written out as README.md gives them, so that a change to the code's own can't move them.
+spec fn is_schedule(bands: [Band<Int>], places: Int, per: Int, mode: Round) -> Bool {
+  if not (0 <= places <= 9 and 1 <= per <= 1 << 32) { return false }
+  rounding = Rounding { scale: per * 10.power(9 - places), mode }
+  are_sound(bands) and every at in 1..bands.size { boundary_fits(bands, rounding, at) }
+}
+
 // The first band that doesn't end before a quantity, or else the last one.
 spec fn Ladder.band_at(self, quantity: Int) -> Int {
   claim 0 <= result < @bands.size

@@ -23,6 +23,7 @@ pub fn Schedule.new(
   per: Int = 1,
   rounding: Round = :half_up,
 ) -> Schedule<Money> fails ScheduleError {
+  claim succeeds == is_schedule(as_coins(bands), Money.places, per, rounding)
   claim if succeeds { result.ladder.rounding.mode == rounding }
   claim if succeeds {
     result.ladder.rounding.scale * 10.power(Money.places) == per * 1_000_000_000
