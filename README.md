@@ -65,9 +65,10 @@ For every schedule, quantity, budget, rounding mode and number of decimal places
 - A total plus the extra amount is the total of the combined quantity.
 - The affordable quantity is within the budget and no larger one is, even where the total falls. `:nothing` means that no quantity is.
 - The cliffs are in order, have the right kinds and totals, and are exactly the quantities where one more unit makes the total jump or fall.
+- An error names something that's really wrong, and the right band or last quantity.
 - No call overflows or panics.
 
 ## What's only tested
-- Which error a refusal gives, and its wording.
+- The wording of errors, and which one you get when several things are wrong.
 
 tests/model.tests also compares totals, quotes, extra amounts, budgets and cliffs with a plain model that uses integers of any size, on money with 0, 2, 3, 8 and 9 places.

@@ -42,6 +42,7 @@ fn Ladder.new(take bands: List<Band<Int>>, rounding: Rounding) -> Ladder fails S
     == (are_sound(old bands)
       and every at in 1..(old bands).size { boundary_fits(old bands, rounding, at) })
   claim if succeeds { result.bands == old bands and result.rounding == rounding }
+  claim if fails error { is_wrong_with_bands(error, old bands, rounding) }
 
   if bands.is_empty() { fail :no_bands }
   for at in 0..bands.size {
@@ -57,6 +58,7 @@ fn Ladder.new(take bands: List<Band<Int>>, rounding: Rounding) -> Ladder fails S
 fn carried_totals(bands: [Band<Int>], rounding: Rounding) -> List<Carried> fails ScheduleError {
   proved require are_sound(bands)
   claim succeeds == every at in 1..bands.size { boundary_fits(bands, rounding, at) }
+  claim if fails error { is_wrong_with_bands(error, bands, rounding) }
   claim if succeeds {
     result.size == bands.size
       and every at in 0..bands.size { result[at] == carried_into(bands, rounding.scale, at) }
@@ -100,6 +102,7 @@ fn units_before(bands: [Band<Int>], at: Size) -> Int {
 
 fn Ladder.band_of(self, quantity: Int) -> Size fails QuantityError {
   claim succeeds == covers(@bands, quantity)
+  claim if fails error { @is_wrong_with(error, quantity) }
   claim if succeeds { holds(@bands, result, quantity) }
   claim if succeeds {
     every at in 0..@bands.size { at == result or not holds(@bands, at, quantity) }
@@ -120,6 +123,7 @@ fn Ladder.ticks_for(self, at: Size, quantity: Int) -> Ticks {
 
 fn Ladder.total(self, quantity: Int) -> Coins fails QuantityError {
   claim succeeds == @can_bill(quantity)
+  claim if fails error { @is_wrong_with(error, quantity) }
   claim if succeeds { result == @billed(quantity) }
 
   exact = @ticks_for(@band_of(quantity), quantity)
@@ -128,6 +132,10 @@ fn Ladder.total(self, quantity: Int) -> Coins fails QuantityError {
 
 fn Ladder.extra(self, quantity: Int, added: Int) -> Int fails QuantityError {
   claim succeeds == (@can_bill(quantity) and @can_bill(quantity + added))
+  claim if fails error {
+    @is_wrong_with(error, quantity) or @is_wrong_with(error, quantity + added)
+  }
+
   claim if succeeds { result == @billed(quantity + added) - @billed(quantity) }
 
   before = @total(quantity)

@@ -84,6 +84,39 @@ spec fn is_schedule(bands: [Band<Int>], places: Int, per: Int, mode: Round) -> B
   are_sound(bands) and every at in 1..bands.size { boundary_fits(bands, rounding, at) }
 }
 
+// Whether an error names something that's really wrong with what `new` was given.
+spec fn is_wrong_with_schedule(
+  error: ScheduleError,
+  bands: [Band<Int>],
+  places: Int,
+  per: Int,
+  mode: Round,
+) -> Bool {
+  if error is :too_many_places { return places > 9 }
+  if error is :per_out_of_range { return not (1 <= per <= 1 << 32) }
+  0 <= places <= 9
+    and 1 <= per <= 1 << 32
+    and is_wrong_with_bands(error, bands, Rounding { scale: per * 10.power(9 - places), mode })
+}
+
+// The same for the bands alone. An error that has an index has to blame the right band.
+spec fn is_wrong_with_bands(error: ScheduleError, bands: [Band<Int>], rounding: Rounding) -> Bool {
+  match error {
+    :no_bands => bands.size == 0
+    :empty_band(at) => at < bands.size and not has_quantities(bands, at)
+    :negative_price(at) => bands.get(at) is some(band)
+      and (band.rate < 0 or band.flat < 0 or band.minimum < 0 or (band.cap else 0) < 0)
+    :minimum_above_cap(at) =>
+      bands.get(at) is some(band) and band.cap is some(cap) and band.minimum > cap
+    :total_too_large(at) => {
+      if at >= bands.size { return false }
+      billed_in(bands, rounding, at, start_of(bands, at)) > Int.max_value()
+        or billed_in(bands, rounding, at, end_of(bands[at])) > Int.max_value()
+    }
+    :per_out_of_range | :too_many_places => false
+  }
+}
+
 // The first band that doesn't end before a quantity, or else the last one.
 spec fn Ladder.band_at(self, quantity: Int) -> Int {
   claim 0 <= result < @bands.size
@@ -103,6 +136,16 @@ spec fn Ladder.billed(self, quantity: Int) -> Int { @rounding.rounded(@exact(qua
 // Whether a quantity has a band, and a total that money can hold.
 spec fn Ladder.can_bill(self, quantity: Int) -> Bool {
   covers(@bands, quantity) and @billed(quantity) <= Int.max_value()
+}
+
+// Whether an error gives a true reason to refuse a quantity. One that no Int can hold is too large.
+spec fn Ladder.is_wrong_with(self, error: QuantityError, quantity: Int) -> Bool {
+  match error {
+    :negative => quantity < 0
+    :beyond_last_band(last) => last == end_of(@bands[@bands.size - 1]) and quantity > last
+    :too_large => quantity > Int.max_value()
+      or (covers(@bands, quantity) and @billed(quantity) > Int.max_value())
+  }
 }
 
 // Whether a band's charge is part of a quantity's total. The quantity has to reach that band, and

@@ -13,6 +13,7 @@ pub type Limit = minimum | cap
 
 fn Ladder.quote(self, quantity: Int) -> Quote<Int> fails QuantityError {
   claim succeeds == @can_bill(quantity)
+  claim if fails error { @is_wrong_with(error, quantity) }
   claim if succeeds { result.total == @billed(quantity) }
   claim if succeeds { result.lines.sum(line => line.amount) == result.total }
   claim if succeeds { result.lines.sum(line => line.units) == quantity }

@@ -24,6 +24,10 @@ pub fn Schedule.new(
   rounding: Round = :half_up,
 ) -> Schedule<Money> fails ScheduleError {
   claim succeeds == is_schedule(as_coins(bands), Money.places, per, rounding)
+  claim if fails error {
+    is_wrong_with_schedule(error, as_coins(bands), Money.places, per, rounding)
+  }
+
   claim if succeeds { result.ladder.rounding.mode == rounding }
   claim if succeeds {
     result.ladder.rounding.scale * 10.power(Money.places) == per * 1_000_000_000
@@ -48,6 +52,7 @@ pub fn Schedule.new(
 // Returns the index of the one band that a quantity is in.
 pub fn Schedule.band_of(self, quantity: Int) -> Size fails QuantityError {
   claim succeeds == covers(@ladder.bands, quantity)
+  claim if fails error { @ladder.is_wrong_with(error, quantity) }
   claim if succeeds { holds(@ladder.bands, result, quantity) }
   claim if succeeds {
     every at in 0..@ladder.bands.size { at == result or not holds(@ladder.bands, at, quantity) }
@@ -59,6 +64,7 @@ pub fn Schedule.band_of(self, quantity: Int) -> Size fails QuantityError {
 // Returns the exact amount for a quantity, rounded once.
 pub fn Schedule.total(self, quantity: Int) -> Money fails QuantityError {
   claim succeeds == @ladder.can_bill(quantity)
+  claim if fails error { @ladder.is_wrong_with(error, quantity) }
   claim if succeeds { result.units == @ladder.billed(quantity) }
 
   Money.units(@ladder.total(quantity))
@@ -67,6 +73,7 @@ pub fn Schedule.total(self, quantity: Int) -> Money fails QuantityError {
 // Returns the same total, with a line for each band that's part of it.
 pub fn Schedule.quote(self, quantity: Int) -> Quote<Money> fails QuantityError {
   claim succeeds == @ladder.can_bill(quantity)
+  claim if fails error { @ladder.is_wrong_with(error, quantity) }
   claim if succeeds { result.total.units == @ladder.billed(quantity) }
   claim if succeeds {
     result.lines.sum(line => line.amount.units) == result.total.units
@@ -120,6 +127,10 @@ pub fn Schedule.quote(self, quantity: Int) -> Quote<Money> fails QuantityError {
 // bigger order costs less. A negative `added` takes units away.
 pub fn Schedule.extra(self, quantity: Int, added: Int) -> Money fails QuantityError {
   claim succeeds == (@ladder.can_bill(quantity) and @ladder.can_bill(quantity + added))
+  claim if fails error {
+    @ladder.is_wrong_with(error, quantity) or @ladder.is_wrong_with(error, quantity + added)
+  }
+
   claim if succeeds {
     result.units == @ladder.billed(quantity + added) - @ladder.billed(quantity)
   }

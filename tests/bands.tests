@@ -52,6 +52,17 @@ test "a minimum can equal its cap, but not pass it" {
 }
 
 test "a refusal says what's wrong" {
+  expect "{ScheduleError.no_bands}" == "a schedule needs at least one band"
+  expect "{ScheduleError.empty_band(1)}"
+    == "bands[1] has no quantities, since it ends before it starts"
+  expect "{ScheduleError.negative_price(3)}"
+    == "bands[3] has a negative rate, flat part, minimum or cap"
   expect "{ScheduleError.minimum_above_cap(2)}" == "bands[2] has a minimum that's above its cap"
+  expect "{ScheduleError.total_too_large(4)}"
+    == "bands[4] starts or ends at a total too large for the money type"
+  expect "{ScheduleError.per_out_of_range}" == "per has to be from 1 to 4294967296"
+  expect "{ScheduleError.too_many_places}" == "money can't have more than 9 decimal places"
+  expect "{QuantityError.negative}" == "a quantity can't be negative"
   expect "{QuantityError.beyond_last_band(20)}" == "the schedule only goes up to a quantity of 20"
+  expect "{QuantityError.too_large}" == "the quantity or its total is too large to represent"
 }
