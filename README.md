@@ -58,6 +58,7 @@ A call fails with a `QuantityError` if a quantity is negative or past the last b
 For every schedule, quantity, budget, rounding mode and number of decimal places, against the definitions in meaning.stet:
 - `new` keeps the bands as they were given, and accepts every sound schedule and no other. In a sound one there's at least one band, each has a quantity of its own, no price is negative, no minimum is above its cap, `per` and the places are in range, and `Money` can hold the totals on both sides of each boundary.
 - A total is the exact amount that the bands describe, rounded once. It's only refused if the quantity has no band or the total doesn't fit.
+- No total or line is negative, and if every band is graduated, the total never falls.
 - A quantity from 0 to the schedule's end is in exactly one band.
 - A quote has one line for each band that's part of its total, and no other, in band order. Each line has exactly its own band's units, so none is charged twice, left out or put in the wrong band.
 - A quote's lines add up to its total, and their units add up to its quantity. Each line is less than a cent (or your money's smallest unit) from its band's exact charge for those units, and is within the band's minimum and cap.

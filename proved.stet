@@ -53,3 +53,26 @@ pub proof fn no_fall_is_hidden(schedule: Schedule<Usd>, quantity: Int) {
 
   claim any cliff in schedule.cliffs() { cliff.quantity == quantity and cliff.kind is :fall }
 }
+
+// Nobody is ever paid to take an order, in total or on any line of it.
+pub proof fn nothing_is_a_refund(schedule: Schedule<Usd>, quantity: Int) {
+  require schedule.total(quantity) succeeds
+
+  claim schedule.total(quantity) >= 0
+  claim every line in schedule.quote(quantity).lines { line.amount >= 0 }
+}
+
+// A seller whose bands are all graduated never gets less for one more unit, however it's rounded.
+pub proof fn graduated_totals_never_fall(
+  bands: [Band<Usd>],
+  per: Int,
+  rounding: Round,
+  quantity: Int,
+) {
+  spec schedule = Schedule<Usd>.new(bands, per, rounding)
+
+  require every band in bands { band.basis is :graduated }
+  require Schedule<Usd>.new(bands, per, rounding) succeeds and schedule.extra(quantity, 1) succeeds
+
+  claim schedule.extra(quantity, 1) >= 0
+}
