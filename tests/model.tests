@@ -90,9 +90,13 @@ fn expect_same_quote<Money: Decimal>(
   expect quote.lines.map(line => (line.band, line.units, line.limit))
     == charges.map(charge => (charge.band, charge.units, charge.limit))
 
+  // What one line loses to rounding goes to the next, so the errors never build up to a coin.
+  var running_error = Integer.from_int(0)
   for at, line in quote.lines {
     error = model.exact(line.amount).sub(charges[at].exact)
+    running_error = running_error.add(error)
     expect error.abs().compare(model.coin()) < 0
+    expect running_error.abs().compare(model.coin()) < 0
   }
 }
 
@@ -207,6 +211,11 @@ fn expect_same_or_refused<Money: Decimal>(large: LargeCase) {
   schedule = Schedule<Money>.new(model.bands, per, rounding)
   expect_same_quote(schedule, model, quantity)
   expect schedule.cliffs() == [boundary].filter_map(n => model.cliff_after(n))
+  if model.total(quantity) is some(after) and model.total(boundary) is some(before) {
+    expect schedule.extra(boundary, quantity - boundary) == after - before
+  } else {
+    expect schedule.extra(boundary, quantity - boundary) fails :too_large
+  }
 
   // A band's total never falls, so a larger quantity would have to be the next, or start a band.
   budget = Money.units(coins)
@@ -238,4 +247,11 @@ test "a schedule can have a hundred thousand bands" {
   expect schedule.quote(count).lines.sum(line => line.amount) == 100_500
   expect schedule.affordable(2.01) == :largest(2)
   expect schedule.cliffs().size == count - 1
+
+  // This would run out of time if one of these calls went through the bands one by one.
+  for quantity in 1..=count {
+    expect schedule.band_of(quantity) == quantity - 1
+    expect schedule.total(quantity) == Usd.units(quantity * 100 + (quantity + 1) / 2)
+    expect schedule.extra(quantity, 0) == 0
+  }
 }
