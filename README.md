@@ -67,7 +67,7 @@ For every schedule, quantity, budget, rounding mode and number of decimal places
 - The affordable quantity is within the budget and no larger one is, even where the total falls. `:nothing` means that no quantity is.
 - The cliffs are in order, have the right kinds and totals, and are exactly the quantities where one more unit makes the total jump or fall.
 - An error names something that's really wrong, and the right band or last quantity.
-- No call overflows or panics.
+- No call overflows, panics or runs forever.
 
 ## What's only tested
 - The wording of errors, and which one you get when several things are wrong.

@@ -12,11 +12,15 @@ pub data Inputs<Money: Decimal> {
 }
 
 fn call_each_method<Money: Decimal>(inputs: Inputs<Money>) {
+  claim terminates
+
   schedule = Schedule<Money>.new(inputs.bands, inputs.per, inputs.rounding)
-  _ = schedule.band_of(inputs.quantity)
-  _ = schedule.total(inputs.quantity)
-  _ = schedule.quote(inputs.quantity)
-  _ = schedule.extra(inputs.quantity, inputs.added)
+
+  // A refusal is ignored, so that every call gets every quantity.
+  _ = schedule.band_of(inputs.quantity) catch _ {}
+  _ = schedule.total(inputs.quantity) catch _ {}
+  _ = schedule.quote(inputs.quantity) catch _ {}
+  _ = schedule.extra(inputs.quantity, inputs.added) catch _ {}
   _ = schedule.affordable(inputs.budget)
   _ = schedule.cliffs()
 }
