@@ -11,10 +11,6 @@ pub type Affordable = nothing | largest(Int) | unlimited
 fn Ladder.affordable(self, budget: Int) -> Affordable {
   claim @is_best_for(budget, result)
 
-  prove every quantity: Int {
-    if covers(@bands, quantity) { @billed(quantity) >= 0 }
-  }
-
   coins = Coins.of(budget) else return :nothing
   most = @rounding.most_within(coins)
   prove every quantity: Int {

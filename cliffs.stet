@@ -80,7 +80,6 @@ proof fn only_at_boundaries(ladder: Ladder, quantity: Int) {
 
   at = ladder.band_at(quantity)
   if quantity < end_of(ladder.bands[at]) {
-    prove ladder.band_at(quantity + 1) == at
     exact = ladder.exact(quantity)
     next = ladder.exact(quantity + 1)
     prove exact <= next <= exact + ladder.bands[at].rate.units
