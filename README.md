@@ -55,10 +55,9 @@ A call fails with a `QuantityError` if a quantity is negative or past the last b
 **Quantities are whole numbers.** For fractions, count a smaller unit, and pass how many of those each rate is for as `per`, up to 2^32. A commission of 2.5% on sales that are counted in cents is `rate: 0.025` with `per: 100`. Ten cents a minute, counted in seconds, is `rate: 0.10` with `per: 60`.
 
 ## What's proved
-For every schedule, quantity, budget, rounding mode and number of decimal places, against the definitions in meaning.stet:
+For every schedule, quantity, budget, rounding mode and number of decimal places:
 - `new` keeps the bands as they were given, and accepts every sound schedule and no other. In a sound one there's at least one band, each has a quantity of its own, no price is negative, no minimum is above its cap, `per` and the places are in range, and `Money` can hold the totals on both sides of each boundary.
 - A total is the exact amount that the bands describe, rounded once. It's only refused if the quantity has no band or the total doesn't fit.
-- No total or line is negative, and if every band is graduated, the total never falls.
 - A quantity from 0 to the schedule's end is in exactly one band.
 - A quote has one line for each band that's part of its total, and no other, in band order. Each line has exactly its own band's units, so none is charged twice, left out or put in the wrong band.
 - A quote's lines add up to its total, and their units add up to its quantity. Each line is less than a cent (or your money's smallest unit) from its band's exact charge for those units, and is within the band's minimum and cap.
@@ -69,7 +68,17 @@ For every schedule, quantity, budget, rounding mode and number of decimal places
 - An error names something that's really wrong, and the right band or last quantity.
 - No call overflows, panics or runs forever.
 
-## What's only tested
-- The wording of errors, and which one you get when several things are wrong.
+**Where the proofs stop.** They hold the code to the definitions in meaning.stet and to `Rounding.rounded`, and can't show that those are what you meant. They also take the standard library's own claims as given. As a check on the definitions, proved.stet has rules that are worded without them, and are proved for `Decimal(2)`:
+- No total or line is negative, and if every band is graduated, the total never falls.
+- Counting units down a quote, each line ends in its own band, and the next unit is in the next line's.
+- Paying in two steps costs the same as paying at once, a total always buys its own quantity, and no fall is hidden.
 
-tests/model.tests also compares totals, quotes, extra amounts, budgets and cliffs with a plain model that uses integers of any size, on money with 0, 2, 3, 8 and 9 places.
+No rule depends on a check at run time, apart from the refusals above.
+
+## What's only tested
+- Which way each line is rounded, and that these errors don't build up from line to line.
+- The wording of errors, and which one you get when several things are wrong.
+- The defaults for `per`, `rounding` and a band's fields.
+- Speed, on a schedule of 100,000 bands.
+
+tests/model.tests also compares totals, quotes, extra amounts, budgets and cliffs with a plain model that uses integers of any size, on money with 0, 2, 3, 8 and 9 places. rounding.tests compares the rounding with the standard library's.
