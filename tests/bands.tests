@@ -33,6 +33,17 @@ test "bands have to be in order, and only the last can have no end" {
   expect ending_at([Int.max_value(), none]) fails :empty_band(1)
 }
 
+fn refusal_of(ends: [Int?]) -> Text {
+  _ = ending_at(ends) catch error { return "{error}" }
+  panic("these bands were accepted")
+}
+
+test "a forgotten up_to is blamed on the band that left it out" {
+  expect refusal_of([none, none]) == "bands[0] needs an up_to, since it isn't the last band"
+  expect refusal_of([100, none, 1000, none])
+    == "bands[1] needs an up_to, since it isn't the last band"
+}
+
 test "no price can be negative" {
   band = each(
     Band<Usd> { basis: :graduated, rate: -0.000000001 },
