@@ -99,22 +99,45 @@ spec fn is_wrong_with_schedule(
     and is_wrong_with_bands(error, bands, Rounding { scale: per * 10.power(9 - places), mode })
 }
 
-// The same for the bands alone. An error that has an index has to blame the right band.
+// The same for the bands alone. An error that has an index blames the first band with a mistake, so
+// never one that only looks wrong because of an earlier band. Totals mean nothing until the bands
+// are sound, so they're judged last.
 spec fn is_wrong_with_bands(error: ScheduleError, bands: [Band<Int>], rounding: Rounding) -> Bool {
   match error {
     :no_bands => bands.size == 0
-    :empty_band(at) => at < bands.size and not has_quantities(bands, at)
-    :negative_price(at) => bands.get(at) is some(band)
+    :empty_band(at) => is_well_preceded(bands, at) and not has_quantities(bands, at)
+    :negative_price(at) => is_well_preceded(bands, at)
+      and bands.get(at) is some(band)
       and (band.rate < 0 or band.flat < 0 or band.minimum < 0 or (band.cap else 0) < 0)
-    :minimum_above_cap(at) =>
-      bands.get(at) is some(band) and band.cap is some(cap) and band.minimum > cap
-    :total_too_large(at) => {
-      if at >= bands.size { return false }
-      billed_in(bands, rounding, at, start_of(bands, at)) > Int.max_value()
-        or billed_in(bands, rounding, at, end_of(bands[at])) > Int.max_value()
-    }
+    :minimum_above_cap(at) => is_well_preceded(bands, at)
+      and bands.get(at) is some(band)
+      and band.cap is some(cap)
+      and band.minimum > cap
+    :total_too_large(at) => are_sound(bands)
+      and at < bands.size
+      and not band_fits(bands, rounding, at)
+      and every earlier in 0..at { band_fits(bands, rounding, earlier) }
     :per_out_of_range | :too_many_places => false
   }
+}
+
+// Whether there's a band at this index, and each one before it is sound and says where it ends.
+spec fn is_well_preceded(bands: [Band<Int>], at: Int) -> Bool {
+  0 <= at < bands.size and every earlier in 0..at {
+    has_quantities(bands, earlier)
+      and has_sound_prices(bands[earlier])
+      and bands[earlier].up_to is not none
+  }
+}
+
+// Whether money can hold a band's totals where it meets another band. The far end of the last band
+// doesn't count, since it's often too large in a good schedule.
+spec fn band_fits(bands: [Band<Int>], rounding: Rounding, at: Int) -> Bool {
+  require 0 <= at < bands.size
+
+  (at == 0 or billed_in(bands, rounding, at, start_of(bands, at)) <= Int.max_value())
+    and (at == bands.size - 1
+      or billed_in(bands, rounding, at, end_of(bands[at])) <= Int.max_value())
 }
 
 // The first band that doesn't end before a quantity, or else the last one.
