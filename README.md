@@ -56,7 +56,7 @@ A call fails with a `QuantityError` if a quantity is negative or past the last b
 
 ## What's proved
 For every schedule, quantity, budget, rounding mode and number of decimal places:
-- `new` keeps the bands as they were given, and accepts every sound schedule and no other. In a sound one there's at least one band, each has a quantity of its own, no price is negative, no minimum is above its cap, `per` and the places are in range, and `Money` can hold the totals on both sides of each boundary.
+- `new` keeps the bands as they were given, and accepts every sound schedule and no other. In a sound one there's at least one band, each has a quantity of its own, only the last has no end, no price is negative, no minimum is above its cap, `per` and the places are in range, and `Money` can hold the totals on both sides of each boundary.
 - A total is the exact amount that the bands describe, rounded once. It's only refused if the quantity has no band or the total doesn't fit.
 - A quantity from 0 to the schedule's end is in exactly one band.
 - A quote has one line for each band that's part of its total, and no other, in band order. Each line has exactly its own band's units, so none is charged twice, left out or put in the wrong band.
@@ -65,7 +65,7 @@ For every schedule, quantity, budget, rounding mode and number of decimal places
 - A total plus the extra amount is the total of the combined quantity.
 - The affordable quantity is within the budget and no larger one is, even where the total falls. `:nothing` means that no quantity is.
 - The cliffs are in order, have the right kinds and totals, and are exactly the quantities where one more unit makes the total jump or fall.
-- An error names something that's really wrong, and the right band or last quantity.
+- An error names something that's really wrong, and the right last quantity. If it names a band, that's the first one with a mistake, or if none has one, the first with a total that doesn't fit.
 - No call overflows, panics or runs forever.
 
 **Where the proofs stop.** They hold the code to the definitions in meaning.stet and to `Rounding.rounded`, and can't show that those are what you meant. They also take the standard library's own claims as given. As a check on the definitions, proved.stet has rules that are worded without them, and are proved for `Decimal(2)`:
@@ -77,7 +77,7 @@ No rule depends on a check at run time, apart from the refusals above.
 
 ## What's only tested
 - Which way each line is rounded, and that these errors don't build up from line to line.
-- The wording of errors, and which one you get when several things are wrong.
+- The wording of errors. Where several apply to one band, or to a band and to `per`, no rule says which you get.
 - The defaults for `per`, `rounding` and a band's fields.
 - Speed, on a schedule of 100,000 bands.
 

@@ -22,10 +22,11 @@ pub data Band<Money: Addable> {
   cap: Money? = none,
 }
 
-// Why a schedule was refused. A number is the index of the band at fault, counting from 0.
+// Why a schedule was refused. A number is the index of the first band at fault, counting from 0.
 pub type ScheduleError =
   | no_bands
   | empty_band(Size)
+  | missing_end(Size)
   | negative_price(Size)
   | minimum_above_cap(Size)
   | total_too_large(Size)
@@ -37,6 +38,7 @@ ScheduleError is Shown {
     match self {
       :no_bands => "a schedule needs at least one band"
       :empty_band(at) => "bands[{at}] has no quantities, since it ends before it starts"
+      :missing_end(at) => "bands[{at}] needs an up_to, since it isn't the last band"
       :negative_price(at) => "bands[{at}] has a negative rate, flat part, minimum or cap"
       :minimum_above_cap(at) => "bands[{at}] has a minimum that's above its cap"
       :total_too_large(at) => "bands[{at}] starts or ends at a total too large for the money type"
@@ -62,11 +64,13 @@ fn Band.last(self) -> Int { @up_to else Int.max_value() }
 // Returns what's wrong with a band, if anything is.
 fn fault_in(bands: [Band<Int>], at: Size) -> ScheduleError? {
   require at < bands.size
-  claim (result is none) == (has_quantities(bands, at) and has_sound_prices(bands[at]))
+  claim (result is none)
+    == (has_quantities(bands, at) and has_sound_prices(bands[at]) and not lacks_end(bands, at))
 
   band = bands[at]
   end_before = if at == 0 { -1 } else { bands[at - 1].last() }
   if band.last() <= end_before { return :empty_band(at) }
+  if band.up_to is none and at < bands.size - 1 { return :missing_end(at) }
   if band.rate < 0 or band.flat < 0 or band.minimum < 0 { return :negative_price(at) }
   cap = try band.cap
   if cap < 0 { return :negative_price(at) }

@@ -22,6 +22,11 @@ spec fn has_quantities(bands: [Band<Int>], at: Int) -> Bool {
   holds(bands, at, start_of(bands, at))
 }
 
+// Whether a band leaves out `up_to`, though another comes after it.
+spec fn lacks_end(bands: [Band<Int>], at: Int) -> Bool {
+  0 <= at < bands.size - 1 and bands[at].up_to is none
+}
+
 spec fn has_sound_prices(band: Band<Int>) -> Bool {
   band.rate >= 0 and band.flat >= 0 and 0 <= band.minimum <= (band.cap else band.minimum)
 }
@@ -106,6 +111,7 @@ spec fn is_wrong_with_bands(error: ScheduleError, bands: [Band<Int>], rounding: 
   match error {
     :no_bands => bands.size == 0
     :empty_band(at) => is_well_preceded(bands, at) and not has_quantities(bands, at)
+    :missing_end(at) => is_well_preceded(bands, at) and lacks_end(bands, at)
     :negative_price(at) => is_well_preceded(bands, at)
       and bands.get(at) is some(band)
       and (band.rate < 0 or band.flat < 0 or band.minimum < 0 or (band.cap else 0) < 0)
@@ -126,7 +132,7 @@ spec fn is_well_preceded(bands: [Band<Int>], at: Int) -> Bool {
   0 <= at < bands.size and every earlier in 0..at {
     has_quantities(bands, earlier)
       and has_sound_prices(bands[earlier])
-      and bands[earlier].up_to is not none
+      and not lacks_end(bands, earlier)
   }
 }
 

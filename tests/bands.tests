@@ -28,8 +28,8 @@ test "bands have to be in order, and only the last can have no end" {
   expect ending_at([-1, 5]) fails :empty_band(0)
   expect ending_at([10, 10]) fails :empty_band(1)
   expect ending_at([10, 30, 20]) fails :empty_band(2)
-  expect ending_at([none, 10]) fails :empty_band(1)
-  expect ending_at([none, none]) fails :empty_band(1)
+  expect ending_at([none, 10]) fails :missing_end(0)
+  expect ending_at([none, none]) fails :missing_end(0)
   expect ending_at([Int.max_value(), none]) fails :empty_band(1)
 }
 
