@@ -6,6 +6,7 @@
 - **What does a quantity of 0 cost?** It's in the first band, so it pays that band's flat part and minimum, as a standing charge does. A first band with `up_to: 0` makes it free.
 - **Are minimums and caps on a band or on the whole total?** On a band, including its flat part. There's no minimum or cap across bands.
 - **What is a jump?** A boundary where one more unit makes the total higher than that unit's own rate explains. A mere change of rate isn't one, and nor is a rise that's smaller than the rate.
+- **Under `:half_even`, may a full band's line change from one quote to another?** It does, by a cent. With 1 unit at 0.125 and the rest at 0.01, the first line is 0.12, 0.13 and 0.12 for 1, 2 and 3 units. Holding it still would bill 0.02 for an exact charge of 0.01, which could pass a cap. In every other mode it stays the same.
 - **Can a rate or an amount be negative?** No. Such a band is refused, so a total is never a refund.
 
 ## Rules that must always hold
@@ -18,7 +19,7 @@
 7. A number that's out of range is refused. It never gives a wrong amount or a crash.
 
 ## Other rules
-- A line is the step between two rounded running totals, so a part of a cent that one line loses goes to the next. Two bands with the same exact charge can differ by a cent.
+- A line is the step between two rounded running totals, so a part of a cent that one line loses goes to the next. Two bands with the same exact charge can differ by a cent. Under `:half_even`, a running total that's a tie goes up, unless the quote's total is a tie that goes down.
 - A band that's reached has a line even if it charges nothing.
 - A line's `limit` goes by the exact charge, before rounding. A charge that just equals the minimum or the cap has none.
 - A budget is compared with the rounded total. A negative budget covers nothing.

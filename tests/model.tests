@@ -1,7 +1,7 @@
 // Compares the package with a plain model, which keeps exact amounts in integers of any size and
 // finds budgets and cliffs by trying every quantity.
 import big { Integer }
-import tiers { Affordable, Band, Basis, Cliff, Limit, Rate, Schedule }
+import tiers { Affordable, Band, Basis, Cliff, Limit, Line, Rate, Schedule }
 
 type Yen = Decimal(0)
 type Usd = Decimal(2)
@@ -97,6 +97,29 @@ fn expect_same_quote<Money: Decimal>(
     running_error = running_error.add(error)
     expect error.abs().compare(model.coin()) < 0
     expect running_error.abs().compare(model.coin()) < 0
+  }
+
+  expect_subtotals_are_rounded(model, quote.lines, charges)
+}
+
+// The lines down to any band add up to their exact charges, rounded in the schedule's mode. Under
+// half to even, a tie before the last line may go either way.
+fn expect_subtotals_are_rounded<Money: Decimal>(
+  model: Model<Money>,
+  lines: [Line<Money>],
+  charges: [Charge],
+) {
+  modes: List<Round> = if model.rounding is :half_even {
+    [:half_down, :half_up]
+  } else {
+    [model.rounding]
+  }
+
+  var exact = Integer.from_int(0), billed = Money.units(0)
+  for at, line in lines {
+    exact = exact.add(charges[at].exact)
+    billed += line.amount
+    expect modes.any(rounding => Model { ..model, rounding }.round(exact) == billed)
   }
 }
 

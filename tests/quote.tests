@@ -63,6 +63,16 @@ test "rounding half to even doesn't take a line past its cap" {
   expect amounts(schedule.quote(2)) == [0.01, 0.01]
 }
 
+test "under half to even, a full band's half cent goes the way that the total needs" {
+  bands: List<Band<Usd>> = [
+    Band { basis: :graduated, up_to: 1, rate: 0.125 },
+    Band { basis: :graduated, rate: 0.01 },
+  ]
+
+  schedule = Schedule<Usd>.new(bands, rounding: :half_even)
+  expect [1, 2, 3].map(n => amounts(schedule.quote(n))) == [[0.12], [0.13, 0.01], [0.12, 0.02]]
+}
+
 test "a quantity that has no total has no quote" {
   expect mixed().quote(-1) fails :negative
   expect mixed().quote(41) fails :beyond_last_band(40)
