@@ -33,7 +33,7 @@ demo/main.stet is a longer example.
 |-|-|
 | `basis` | `:graduated` applies the rate to the units within the band, and adds the charge to the earlier bands' total. `:whole_quantity` applies it to every unit, and replaces that total. A schedule can mix them. |
 | `up_to` | The band's last quantity, which it includes. The first band starts at 0. The last band can leave this out, to have no end. |
-| `rate` | The price of a unit, with up to 9 decimal places. |
+| `rate` | The price of a unit, with up to 9 decimal places. It can be up to about 9.2 billion, in any currency. |
 | `flat` | Charged once, as soon as the band is reached. |
 | `minimum`, `cap` | Limits on this band's charge, including its flat part. |
 
@@ -45,7 +45,7 @@ Only `basis` is required, and nothing can be negative. A quantity of 0 pays the 
 | `Schedule<Money>.new(bands, per: 1, rounding: :half_up)` | A schedule, or a `ScheduleError` that says what's wrong. `Money` is your own Decimal type, with 0 to 9 places. |
 | `total(quantity)` | The exact amount, rounded once. |
 | `quote(quantity)` | That `total`, and its `lines`. Each has a `band` index, its `units`, its `amount`, and the `limit` that changed it, if any. |
-| `extra(quantity, added)` | The change in the total, which is negative if the bigger order costs less. |
+| `extra(quantity, added)` | The change in the total, which is negative if the bigger order costs less. Bill a first order by `total`, since `extra(0, added)` leaves out what a quantity of 0 costs. |
 | `affordable(budget)` | `:largest(quantity)`, `:nothing`, or `:unlimited` if the last band has no end and the budget covers the largest Int. Where the total falls, some smaller quantities may cost more than the budget. |
 | `cliffs()` | Each boundary's `quantity`, `kind`, and totals `before` and `after` one more unit. A `:fall` lowers the total, and a `:jump` raises it by more than the new band's rate explains. |
 | `band_of(quantity)` | The index of the quantity's band. |
@@ -53,6 +53,8 @@ Only `basis` is required, and nothing can be negative. A quantity of 0 pays the 
 A call fails with a `QuantityError` if a quantity is negative or past the last band, or if its total is more than `Money` can hold (2^63 - 1 of its smallest unit). `new`, `quote`, `affordable` and `cliffs` take time in proportion to the number of bands, and the rest use a binary search. None takes longer for a large quantity.
 
 **Quantities are whole numbers.** For fractions, count a smaller unit, and pass how many of those each rate is for as `per`, up to 2^32. A commission of 2.5% on sales that are counted in cents is `rate: 0.025` with `per: 100`. Ten cents a minute, counted in seconds, is `rate: 0.10` with `per: 60`.
+
+**A caller that says `must not panic` can't be released yet,** because Stet doesn't use an added package's claims for that line. Write `must only panic explicitly` there, and put `claim never panics` on your function that makes the calls.
 
 ## What's proved
 For every schedule, quantity, budget, rounding mode and number of decimal places:
@@ -62,7 +64,7 @@ For every schedule, quantity, budget, rounding mode and number of decimal places
 - A quote has one line for each band that's part of its total, and no other, in band order. Each line has exactly its own band's units, so none is charged twice, left out or put in the wrong band.
 - A quote's lines add up to its total, and their units add up to its quantity. Each line is less than a cent (or your money's smallest unit) from its band's exact charge for those units, and is within the band's minimum and cap.
 - A line has a `limit` exactly when its band's minimum or cap changed its exact charge, and its amount is then that minimum or cap.
-- A total plus the extra amount is the total of the combined quantity.
+- A total plus the extra amount is the total of the combined quantity. `extra` is only refused if one of those totals would be.
 - The affordable quantity is within the budget and no larger one is, even where the total falls. `:nothing` means that no quantity is.
 - The cliffs are in order, have the right kinds and totals, and are exactly the quantities where one more unit makes the total jump or fall.
 - An error names something that's really wrong, and the right last quantity. If it names a band, that's the first one with a mistake, or if none has one, the first with a total that doesn't fit.
@@ -76,7 +78,7 @@ For every schedule, quantity, budget, rounding mode and number of decimal places
 No rule depends on a check at run time, apart from the refusals above.
 
 ## What's only tested
-- Which way each line is rounded, and that these errors don't build up from line to line.
+- Which way each line is rounded, in every mode, and that these errors don't build up from line to line.
 - The wording of errors. Where several apply to one band, or to a band and to `per`, no rule says which you get.
 - The defaults for `per`, `rounding` and a band's fields.
 - Speed, on a schedule of 100,000 bands.
