@@ -8,19 +8,21 @@ part of tiers
 //   can hold, as it does when it reaches that band's cap.
 pub type Affordable = nothing | largest(Int) | unlimited
 
-fn Ladder.affordable(self, budget: Int) -> Affordable {
+fn Tariff.affordable(self, budget: Int) -> Affordable {
   claim @is_best_for(budget, result)
 
   coins = Coins.of(budget) else return :nothing
-  most = @rounding.most_within(coins)
+  most = @ladder.rounding.most_within(coins)
   prove every quantity: Int {
-    if covers(@bands, quantity) { (@billed(quantity) <= coins) == (@exact(quantity) <= most) }
+    if covers(@ladder.bands, quantity) {
+      (@billed(quantity) <= coins) == (@ladder.exact(quantity) <= most)
+    }
   } by {
-    splits_at(@rounding, coins, most, @exact(quantity))
+    splits_at(@ladder.rounding, coins, most, @ladder.exact(quantity))
   }
 
-  largest = @largest_within(most) else return :nothing
-  has_no_end = @bands[@bands.size - 1].up_to is none
+  largest = @ladder.largest_within(most) else return :nothing
+  has_no_end = @ladder.bands[@ladder.bands.size - 1].up_to is none
   if has_no_end and largest == Int.max_value() { :unlimited } else { :largest(largest) }
 }
 

@@ -8,7 +8,7 @@ pub data Cliff<Money> { kind: CliffKind, quantity: Int, before: Money, after: Mo
 // - `fall`: the total is lower than it was without the extra unit.
 pub type CliffKind = jump | fall
 
-fn Ladder.cliffs(self) -> List<Cliff<Int>> {
+fn Tariff.cliffs(self) -> List<Cliff<Int>> {
   claim every cliff in result {
     @is_cliff(cliff.kind, cliff.quantity, cliff.before, cliff.after)
   }
@@ -22,14 +22,14 @@ fn Ladder.cliffs(self) -> List<Cliff<Int>> {
   claim every at in 1..result.size { result[at - 1].quantity < result[at].quantity }
 
   var cliffs = List<Cliff<Int>>()
-  for band in 1..@bands.size {
+  for band in 1..@ladder.bands.size {
     invariant every cliff in cliffs {
       @is_cliff(cliff.kind, cliff.quantity, cliff.before, cliff.after)
-        and cliff.quantity < end_of(@bands[band - 1])
+        and cliff.quantity < end_of(@ladder.bands[band - 1])
     }
 
     invariant every done in 0..band - 1 {
-      boundary = end_of(@bands[done])
+      boundary = end_of(@ladder.bands[done])
       if @change_after(boundary) is not none {
         any cliff in cliffs { cliff.quantity == boundary }
       }
@@ -40,7 +40,8 @@ fn Ladder.cliffs(self) -> List<Cliff<Int>> {
 
   prove every quantity: Int {
     if @change_after(quantity) is not none {
-      @band_at(quantity) < @bands.size - 1 and quantity == end_of(@bands[@band_at(quantity)])
+      @ladder.band_at(quantity) < @ladder.bands.size - 1
+        and quantity == end_of(@ladder.bands[@ladder.band_at(quantity)])
     }
   } by {
     only_at_boundaries(self, quantity)
@@ -50,31 +51,34 @@ fn Ladder.cliffs(self) -> List<Cliff<Int>> {
 }
 
 // Returns the cliff between this band and the one before it, if there is one.
-fn Ladder.cliff_before(self, band: Size) -> Cliff<Int>? {
-  proved require 1 <= band < @bands.size
-  claim (result is none) == (@change_after(end_of(@bands[band - 1])) is none)
+fn Tariff.cliff_before(self, band: Size) -> Cliff<Int>? {
+  proved require 1 <= band < @ladder.bands.size
+  claim (result is none) == (@change_after(end_of(@ladder.bands[band - 1])) is none)
   claim if result is some(cliff) {
-    cliff.quantity == end_of(@bands[band - 1])
+    cliff.quantity == end_of(@ladder.bands[band - 1])
       and @is_cliff(cliff.kind, cliff.quantity, cliff.before, cliff.after)
   }
 
-  quantity = @bands[band - 1].last()
-  prove @band_at(quantity) == band - 1 and @band_at(quantity + 1) == band
+  quantity = @ladder.bands[band - 1].last()
+  prove @ladder.band_at(quantity) == band - 1 and @ladder.band_at(quantity + 1) == band
 
-  exact = @ticks_for(band - 1, quantity)
-  before = Int(@rounding.round(exact))
-  after = Int(@rounding.round(@ticks_for(band, quantity + 1)))
-  prove covers(@bands, quantity) and covers(@bands, quantity + 1)
+  exact = @ladder.ticks_for(band - 1, quantity)
+  before = Int(@ladder.rounding.round(exact))
+  after = Int(@ladder.rounding.round(@ladder.ticks_for(band, quantity + 1)))
+  prove covers(@ladder.bands, quantity) and covers(@ladder.bands, quantity + 1)
   if after < before { return Cliff { kind: :fall, quantity, before, after } }
 
   // This is rounded too, so that a coin which rounding alone adds isn't taken for a jump.
-  at_plain_rate = @rounding.round(exact + @bands[band].rate.units)
+  at_plain_rate = @ladder.rounding.round(exact + @ladder.bands[band].rate.units)
   if after > at_plain_rate { Cliff { kind: :jump, quantity, before, after } } else { none }
 }
 
 // Within a band, one more unit adds between nothing and its rate.
-proof fn only_at_boundaries(ladder: Ladder, quantity: Int) {
-  require ladder.change_after(quantity) is not none
+proof fn only_at_boundaries(tariff: Tariff, quantity: Int) {
+  spec ladder = tariff.ladder
+
+  require tariff.change_after(quantity) is not none
+
   claim ladder.band_at(quantity) < ladder.bands.size - 1
   claim quantity == end_of(ladder.bands[ladder.band_at(quantity)])
 

@@ -1,5 +1,5 @@
-// A ladder is a schedule whose money is counted in coins, the money's smallest units. All the
-// arithmetic is done on ladders, so that one proof covers every type of money.
+// A ladder is a schedule's bands, with money counted in coins, the money's smallest units. All the
+// arithmetic is done in coins, so that one proof covers every type of money.
 part of tiers
 
 // `carried` has the exact total that each band adds its charge to, so that a total needs no loop.
@@ -102,7 +102,7 @@ fn units_before(bands: [Band<Int>], at: Size) -> Int {
 
 fn Ladder.band_of(self, quantity: Int) -> Size fails QuantityError {
   claim succeeds == covers(@bands, quantity)
-  claim if fails error { @is_wrong_with(error, quantity) }
+  claim if fails error { @is_outside(error, quantity) }
   claim if succeeds { holds(@bands, result, quantity) }
   claim if succeeds {
     every at in 0..@bands.size { at == result or not holds(@bands, at, quantity) }
@@ -119,25 +119,4 @@ fn Ladder.ticks_for(self, at: Size, quantity: Int) -> Ticks {
   claim result == exact_in(@bands, @rounding.scale, at, quantity)
 
   exact_total(@bands, @rounding.scale, at, @carried[at], quantity)
-}
-
-fn Ladder.total(self, quantity: Int) -> Coins fails QuantityError {
-  claim succeeds == @can_bill(quantity)
-  claim if fails error { @is_wrong_with(error, quantity) }
-  claim if succeeds { result == @billed(quantity) }
-
-  exact = @ticks_for(@band_of(quantity), quantity)
-  Coins.of(@rounding.round(exact)) else fail :too_large
-}
-
-fn Ladder.extra(self, quantity: Int, added: Int) -> Int fails QuantityError {
-  claim succeeds == (@can_bill(quantity) and @can_bill(quantity + added))
-  claim if fails error {
-    @is_wrong_with(error, quantity) or @is_wrong_with(error, quantity + added)
-  }
-
-  claim if succeeds { result == @billed(quantity + added) - @billed(quantity) }
-
-  before = @total(quantity)
-  @total(quantity.checked_add(added) else fail :too_large) - before
 }

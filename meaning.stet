@@ -159,21 +159,30 @@ spec fn Ladder.exact(self, quantity: Int) -> Int {
   exact_in(@bands, @rounding.scale, @band_at(quantity), quantity)
 }
 
-// What a quantity costs: its exact total, rounded once.
-spec fn Ladder.billed(self, quantity: Int) -> Int { @rounding.rounded(@exact(quantity)) }
+// The bands' total for a quantity: its exact total, rounded once.
+spec fn Ladder.subtotal(self, quantity: Int) -> Int { @rounding.rounded(@exact(quantity)) }
+
+// What a quantity costs.
+spec fn Tariff.billed(self, quantity: Int) -> Int { @ladder.subtotal(quantity) }
 
 // Whether a quantity has a band, and a total that money can hold.
-spec fn Ladder.can_bill(self, quantity: Int) -> Bool {
-  covers(@bands, quantity) and @billed(quantity) <= Int.max_value()
+spec fn Tariff.can_bill(self, quantity: Int) -> Bool {
+  covers(@ladder.bands, quantity) and @billed(quantity) <= Int.max_value()
 }
 
 // Whether an error gives a true reason to refuse a quantity. One that no Int can hold is too large.
-spec fn Ladder.is_wrong_with(self, error: QuantityError, quantity: Int) -> Bool {
+spec fn Tariff.is_wrong_with(self, error: QuantityError, quantity: Int) -> Bool {
+  if error is not :too_large { return @ladder.is_outside(error, quantity) }
+  quantity > Int.max_value()
+    or (covers(@ladder.bands, quantity) and @billed(quantity) > Int.max_value())
+}
+
+// Whether an error says truly why a quantity has no band.
+spec fn Ladder.is_outside(self, error: QuantityError, quantity: Int) -> Bool {
   match error {
     :negative => quantity < 0
     :beyond_last_band(last) => last == end_of(@bands[@bands.size - 1]) and quantity > last
-    :too_large => quantity > Int.max_value()
-      or (covers(@bands, quantity) and @billed(quantity) > Int.max_value())
+    :too_large => false
   }
 }
 
@@ -218,30 +227,34 @@ spec fn Ladder.is_labeled(self, band: Int, units: Int, amount: Int, limit: Limit
 }
 
 // Whether an answer is within the budget, and no larger quantity is.
-spec fn Ladder.is_best_for(self, budget: Int, answer: Affordable) -> Bool {
+spec fn Tariff.is_best_for(self, budget: Int, answer: Affordable) -> Bool {
   largest = match answer {
     :nothing => -1
     :largest(quantity) => quantity
     :unlimited => Int.max_value()
   }
 
-  has_no_end = @bands[@bands.size - 1].up_to is none
-  (answer is :nothing or (covers(@bands, largest) and @billed(largest) <= budget))
+  has_no_end = @ladder.bands[@ladder.bands.size - 1].up_to is none
+  (answer is :nothing or (covers(@ladder.bands, largest) and @billed(largest) <= budget))
     and (answer is :unlimited) == (has_no_end and largest == Int.max_value())
     and every quantity: Int {
-      if covers(@bands, quantity) and quantity > largest { @billed(quantity) > budget }
+      if covers(@ladder.bands, quantity) and quantity > largest { @billed(quantity) > budget }
     }
 }
 
 // Whether one more unit makes the total jump or fall. This asks it of any quantity, and not just of
 // a boundary.
-spec fn Ladder.change_after(self, quantity: Int) -> CliffKind? {
-  if not (covers(@bands, quantity) and covers(@bands, quantity + 1)) { return none }
+spec fn Tariff.change_after(self, quantity: Int) -> CliffKind? {
+  if not (covers(@ladder.bands, quantity) and covers(@ladder.bands, quantity + 1)) { return none }
   if @billed(quantity + 1) < @billed(quantity) { return :fall }
-  rate = @bands[@band_at(quantity + 1)].rate.units
-  if @billed(quantity + 1) > @rounding.rounded(@exact(quantity) + rate) { :jump } else { none }
+  rate = @ladder.bands[@ladder.band_at(quantity + 1)].rate.units
+  if @billed(quantity + 1) > @ladder.rounding.rounded(@ladder.exact(quantity) + rate) {
+    :jump
+  } else {
+    none
+  }
 }
 
-spec fn Ladder.is_cliff(self, kind: CliffKind, quantity: Int, before: Int, after: Int) -> Bool {
+spec fn Tariff.is_cliff(self, kind: CliffKind, quantity: Int, before: Int, after: Int) -> Bool {
   @change_after(quantity) == kind and before == @billed(quantity) and after == @billed(quantity + 1)
 }

@@ -11,24 +11,26 @@ pub data Line<Money> { band: Size, units: Int, amount: Money, limit: Limit? = no
 // Says that a charge was raised to its band's minimum, or lowered to its cap.
 pub type Limit = minimum | cap
 
-fn Ladder.quote(self, quantity: Int) -> Quote<Int> fails QuantityError {
+fn Tariff.quote(self, quantity: Int) -> Quote<Int> fails QuantityError {
   claim succeeds == @can_bill(quantity)
   claim if fails error { @is_wrong_with(error, quantity) }
   claim if succeeds { result.total == @billed(quantity) }
   claim if succeeds { result.lines.sum(line => line.amount) == result.total }
   claim if succeeds { result.lines.sum(line => line.units) == quantity }
   claim if succeeds {
-    every line in result.lines { @is_fair(line.band, line.units, line.amount) }
+    every line in result.lines { @ladder.is_fair(line.band, line.units, line.amount) }
   }
 
   claim if succeeds {
-    every line in result.lines { @is_labeled(line.band, line.units, line.amount, line.limit) }
+    every line in result.lines {
+      @ladder.is_labeled(line.band, line.units, line.amount, line.limit)
+    }
   }
 
   // No band is left out.
   claim if succeeds {
     every band: Int {
-      if is_charged(@bands, band, quantity) {
+      if is_charged(@ladder.bands, band, quantity) {
         any line in result.lines { line.band == band }
       }
     }
@@ -42,20 +44,20 @@ fn Ladder.quote(self, quantity: Int) -> Quote<Int> fails QuantityError {
   // No other band has a line, and each line has its own band's units.
   claim if succeeds {
     every line in result.lines {
-      is_charged(@bands, line.band, quantity)
-        and line.units == units_in(@bands, line.band, quantity)
+      is_charged(@ladder.bands, line.band, quantity)
+        and line.units == units_in(@ladder.bands, line.band, quantity)
     }
   }
 
   total = @total(quantity)
-  last = @band_of(quantity)
+  last = @ladder.band_of(quantity)
 
   // Every running total gets the same bias. If each were rounded half to even for itself, a line of
   // exactly 1 coin between 0.5 and 1.5 would be billed as 2, which could pass its band's cap.
-  bias = @rounding.bias(@ticks_for(last, quantity))
-  lines = @lines(last, quantity, bias)
+  bias = @ladder.rounding.bias(@ladder.ticks_for(last, quantity))
+  lines = @ladder.lines(last, quantity, bias)
   prove every band: Int {
-    if is_charged(@bands, band, quantity) { lines[band - lines[0].band].band == band }
+    if is_charged(@ladder.bands, band, quantity) { lines[band - lines[0].band].band == band }
   }
 
   Quote { lines, total }
