@@ -5,25 +5,36 @@ part of tiers
 // - `nothing`: every quantity costs more, even 0.
 // - `largest`: this quantity, and no larger one. Some smaller ones may cost more than the budget.
 // - `unlimited`: the last band has no end, and the budget covers the largest quantity that an Int
-//   can hold, as it does when it reaches that band's cap.
+//   can hold, as it does when it reaches that band's cap or the overall cap.
 pub type Affordable = nothing | largest(Int) | unlimited
 
 fn Tariff.affordable(self, budget: Int) -> Affordable {
   claim @is_best_for(budget, result)
 
-  coins = Coins.of(budget) else return :nothing
-  most = @ladder.rounding.most_within(coins)
-  prove every quantity: Int {
-    if covers(@ladder.bands, quantity) {
-      (@billed(quantity) <= coins) == (@ladder.exact(quantity) <= most)
-    }
-  } by {
-    splits_at(@ladder.rounding, coins, most, @ladder.exact(quantity))
+  if budget < @terms.minimum { return :nothing }
+
+  // Between the two limits, a total is within the budget just when the bands' total is.
+  last = @ladder.bands[@ladder.bands.size - 1]
+  reaches_cap = @terms.cap is some(cap) and budget >= cap
+  largest = if reaches_cap { last.last() } else { @ladder.largest_for(budget) else return :nothing }
+  if last.up_to is none and largest == Int.max_value() { :unlimited } else { :largest(largest) }
+}
+
+// Returns the largest quantity for which the bands' rounded total is no more than `coins`.
+fn Ladder.largest_for(self, coins: Coins) -> Int? {
+  claim if result is some(largest) { covers(@bands, largest) and @subtotal(largest) <= coins }
+  claim every quantity: Int {
+    if covers(@bands, quantity) and quantity > (result else -1) { @subtotal(quantity) > coins }
   }
 
-  largest = @ladder.largest_within(most) else return :nothing
-  has_no_end = @ladder.bands[@ladder.bands.size - 1].up_to is none
-  if has_no_end and largest == Int.max_value() { :unlimited } else { :largest(largest) }
+  most = @rounding.most_within(coins)
+  prove every quantity: Int {
+    if covers(@bands, quantity) { (@subtotal(quantity) <= coins) == (@exact(quantity) <= most) }
+  } by {
+    splits_at(@rounding, coins, most, @exact(quantity))
+  }
+
+  @largest_within(most)
 }
 
 // Returns the largest quantity whose exact total is no more than `most`. The total can fall from

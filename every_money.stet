@@ -6,6 +6,7 @@ pub data Inputs<Money: Decimal> {
   bands: List<Band<Money>>,
   per: Int,
   rounding: Round,
+  terms: Terms<Money>,
   quantity: Int,
   added: Int,
   budget: Money,
@@ -14,7 +15,7 @@ pub data Inputs<Money: Decimal> {
 fn call_each_method<Money: Decimal>(inputs: Inputs<Money>) {
   claim terminates
 
-  schedule = Schedule<Money>.new(inputs.bands, inputs.per, inputs.rounding)
+  schedule = Schedule<Money>.new(inputs.bands, inputs.per, inputs.rounding).with_terms(inputs.terms)
 
   // A refusal is ignored, so that every call gets every quantity.
   _ = schedule.band_of(inputs.quantity) catch _ {}

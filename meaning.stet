@@ -162,8 +162,42 @@ spec fn Ladder.exact(self, quantity: Int) -> Int {
 // The bands' total for a quantity: its exact total, rounded once.
 spec fn Ladder.subtotal(self, quantity: Int) -> Int { @rounding.rounded(@exact(quantity)) }
 
+spec fn are_sound_terms(terms: Terms<Int>) -> Bool {
+  0 <= terms.minimum <= (terms.cap else terms.minimum)
+}
+
+// The user's terms, with their money counted in coins.
+spec fn terms_as_coins<Money: Decimal>(terms: Terms<Money>) -> Terms<Int> {
+  Terms { minimum: terms.minimum.units, cap: terms.cap?.units }
+}
+
+// Whether an error names the first thing that's wrong with some terms.
+spec fn is_wrong_with_terms(error: TermsError, terms: Terms<Int>) -> Bool {
+  match error {
+    :negative_overall_minimum => terms.minimum < 0
+    :negative_overall_cap => terms.cap is some(cap) and cap < 0 <= terms.minimum
+    :overall_minimum_above_cap => terms.cap is some(cap) and 0 <= cap < terms.minimum
+  }
+}
+
+// An amount, raised to the overall minimum or lowered to the cap. `scale` of its units make a coin.
+spec fn limited(terms: Terms<Int>, amount: Int, scale: Int) -> Int {
+  if terms.cap is some(cap) and amount > cap * scale { return cap * scale }
+  if amount < terms.minimum * scale { terms.minimum * scale } else { amount }
+}
+
+// A quantity's own price: the bands' total, within the overall minimum and cap.
+spec fn Ladder.own_price(self, terms: Terms<Int>, quantity: Int) -> Int {
+  limited(terms, @subtotal(quantity), 1)
+}
+
 // What a quantity costs.
-spec fn Tariff.billed(self, quantity: Int) -> Int { @ladder.subtotal(quantity) }
+spec fn Tariff.billed(self, quantity: Int) -> Int { @ladder.own_price(@terms, quantity) }
+
+// The exact amount after the terms, which a jump is counted from.
+spec fn Tariff.exact(self, quantity: Int) -> Int {
+  limited(@terms, @ladder.exact(quantity), @ladder.rounding.scale)
+}
 
 // Whether a quantity has a band, and a total that money can hold.
 spec fn Tariff.can_bill(self, quantity: Int) -> Bool {
@@ -175,6 +209,17 @@ spec fn Tariff.is_wrong_with(self, error: QuantityError, quantity: Int) -> Bool 
   if error is not :too_large { return @ladder.is_outside(error, quantity) }
   quantity > Int.max_value()
     or (covers(@ladder.bands, quantity) and @billed(quantity) > Int.max_value())
+}
+
+// Whether a quantity has a band, and lines whose sum money can hold.
+spec fn Tariff.can_quote(self, quantity: Int) -> Bool {
+  covers(@ladder.bands, quantity) and @ladder.subtotal(quantity) <= Int.max_value()
+}
+
+// Whether an error gives a true reason to refuse a quote.
+spec fn Tariff.is_wrong_with_quote(self, error: QuantityError, quantity: Int) -> Bool {
+  if error is not :too_large { return @ladder.is_outside(error, quantity) }
+  covers(@ladder.bands, quantity) and @ladder.subtotal(quantity) > Int.max_value()
 }
 
 // Whether an error says truly why a quantity has no band.
@@ -226,6 +271,12 @@ spec fn Ladder.is_labeled(self, band: Int, units: Int, amount: Int, limit: Limit
   limit is none
 }
 
+// The overall limit that changes this total of the bands, if either does.
+spec fn overall_limit(terms: Terms<Int>, subtotal: Int) -> Limit? {
+  if subtotal < terms.minimum { return :minimum }
+  if terms.cap is some(cap) and subtotal > cap { :cap } else { none }
+}
+
 // Whether an answer is within the budget, and no larger quantity is.
 spec fn Tariff.is_best_for(self, budget: Int, answer: Affordable) -> Bool {
   largest = match answer {
@@ -248,7 +299,7 @@ spec fn Tariff.change_after(self, quantity: Int) -> CliffKind? {
   if not (covers(@ladder.bands, quantity) and covers(@ladder.bands, quantity + 1)) { return none }
   if @billed(quantity + 1) < @billed(quantity) { return :fall }
   rate = @ladder.bands[@ladder.band_at(quantity + 1)].rate.units
-  if @billed(quantity + 1) > @ladder.rounding.rounded(@ladder.exact(quantity) + rate) {
+  if @billed(quantity + 1) > @ladder.rounding.rounded(@exact(quantity) + rate) {
     :jump
   } else {
     none

@@ -3,7 +3,7 @@
 
 part every_money
 
-import ./tiers { Band, Schedule }
+import ./tiers { Band, Schedule, Terms }
 
 pub type Usd = Decimal(2)
 

@@ -3,19 +3,40 @@ part of tiers
 
 // The lines are in band order. They end with the quantity's band, and start with the last
 // whole-quantity band that was reached, or else with the first band.
-pub data Quote<Money> { lines: List<Line<Money>>, total: Money }
+//
+// The lines and the adjustment add up to the total.
+pub data Quote<Money> {
+  lines: List<Line<Money>>,
+  adjustment: Adjustment<Money>? = none,
+  total: Money,
+}
 
 // What one band charges. `band` is its index, and `units` is how many its rate was applied to.
 pub data Line<Money> { band: Size, units: Int, amount: Money, limit: Limit? = none }
 
-// Says that a charge was raised to its band's minimum, or lowered to its cap.
+// What the overall minimum added to the bands' rounded total, or what the overall cap took off it,
+// which is negative.
+pub data Adjustment<Money> { limit: Limit, amount: Money }
+
+// Says that an amount was raised to its minimum, or lowered to its cap.
 pub type Limit = minimum | cap
 
 fn Tariff.quote(self, quantity: Int) -> Quote<Int> fails QuantityError {
-  claim succeeds == @can_bill(quantity)
-  claim if fails error { @is_wrong_with(error, quantity) }
+  claim succeeds == @can_quote(quantity)
+  claim if fails error { @is_wrong_with_quote(error, quantity) }
   claim if succeeds { result.total == @billed(quantity) }
-  claim if succeeds { result.lines.sum(line => line.amount) == result.total }
+  claim if succeeds {
+    result.lines.sum(line => line.amount) == @ladder.subtotal(quantity)
+  }
+
+  claim if succeeds {
+    result.lines.sum(line => line.amount) + (result.adjustment?.amount else 0) == result.total
+  }
+
+  claim if succeeds {
+    result.adjustment?.limit == overall_limit(@terms, @ladder.subtotal(quantity))
+  }
+
   claim if succeeds { result.lines.sum(line => line.units) == quantity }
   claim if succeeds {
     every line in result.lines { @ladder.is_fair(line.band, line.units, line.amount) }
@@ -51,16 +72,25 @@ fn Tariff.quote(self, quantity: Int) -> Quote<Int> fails QuantityError {
 
   total = @total(quantity)
   last = @ladder.band_of(quantity)
+  exact = @ladder.ticks_for(last, quantity)
+
+  // An overall cap can give a total even where the lines are too large to show.
+  subtotal = Coins.of(@ladder.rounding.round(exact)) else fail :too_large
 
   // Every running total gets the same bias. If each were rounded half to even for itself, a line of
   // exactly 1 coin between 0.5 and 1.5 would be billed as 2, which could pass its band's cap.
-  bias = @ladder.rounding.bias(@ladder.ticks_for(last, quantity))
+  bias = @ladder.rounding.bias(exact)
   lines = @ladder.lines(last, quantity, bias)
   prove every band: Int {
     if is_charged(@ladder.bands, band, quantity) { lines[band - lines[0].band].band == band }
   }
 
-  Quote { lines, total }
+  Quote { lines, adjustment: adjustment_from(subtotal, total), total }
+}
+
+fn adjustment_from(subtotal: Coins, total: Coins) -> Adjustment<Int>? {
+  if total == subtotal { return none }
+  Adjustment { limit: if total > subtotal { :minimum } else { :cap }, amount: total - subtotal }
 }
 
 // Works back from a quantity's band, to the first band that's part of its total.

@@ -4,14 +4,14 @@ pub module
 
 must not panic
 
-part band, budget, cliffs, ladder, meaning, quote, tariff
+part band, budget, cliffs, ladder, meaning, quote, tariff, terms
 
 import ./rounding { Coins, Rounding, Scale, Ticks, more_never_rounds_to_less, splits_at }
 
 // The largest `per` that leaves room for every exact amount in 128 bits.
 pub const max_per = 1 << 32
 
-// Bands that have been checked. `Money` is the caller's own type, such as `Decimal(2)`.
+// Bands and terms that have been checked. `Money` is the caller's own type, such as `Decimal(2)`.
 pub type Schedule<Money: Decimal> { tariff: Tariff }
 
 // Checks the bands, which go from the smallest quantities to the largest.
@@ -43,9 +43,23 @@ pub fn Schedule.new(
     }
   }
 
+  claim if succeeds { result.tariff.terms == Terms<Int> { minimum: 0, cap: none } }
+
   scale = ticks_in_coin(Money.places, per)
   ladder = Ladder.new(bands.map(band => in_coins(band)), Rounding { scale, mode: rounding })
-  Schedule { tariff: Tariff { ladder } }
+  Schedule { tariff: Tariff.new(ladder, Terms {}) }
+}
+
+// Returns the same bands with these terms on the whole order, in place of any earlier terms.
+pub fn Schedule.with_terms(take self, terms: Terms<Money>) -> Schedule<Money> fails TermsError {
+  claim succeeds == are_sound_terms(terms_as_coins(terms))
+  claim if fails error { is_wrong_with_terms(error, terms_as_coins(terms)) }
+  claim if succeeds { result.tariff.terms == terms_as_coins(terms) }
+  claim if succeeds { result.tariff.ladder == (old self).tariff.ladder }
+
+  counted = Terms<Int> { minimum: terms.minimum.units, cap: terms.cap.map(cap => cap.units) }
+  if fault_in_terms(counted) is some(fault) { fail fault }
+  Schedule { tariff: Tariff.new(@tariff.ladder, counted) }
 }
 
 // Returns the index of the one band that a quantity is in.
@@ -62,7 +76,7 @@ pub fn Schedule.band_of(self, quantity: Int) -> Size fails QuantityError {
   @tariff.ladder.band_of(quantity)
 }
 
-// Returns the exact amount for a quantity, rounded once.
+// Returns the bands' exact amount for a quantity, rounded once, after any terms.
 pub fn Schedule.total(self, quantity: Int) -> Money fails QuantityError {
   claim succeeds == @tariff.can_bill(quantity)
   claim if fails error { @tariff.is_wrong_with(error, quantity) }
@@ -71,13 +85,22 @@ pub fn Schedule.total(self, quantity: Int) -> Money fails QuantityError {
   Money.units(@tariff.total(quantity))
 }
 
-// Returns the same total, with a line for each band that's part of it.
+// Returns the same total, with a line for each band that's part of it, and any adjustment.
 pub fn Schedule.quote(self, quantity: Int) -> Quote<Money> fails QuantityError {
-  claim succeeds == @tariff.can_bill(quantity)
-  claim if fails error { @tariff.is_wrong_with(error, quantity) }
+  claim succeeds == @tariff.can_quote(quantity)
+  claim if fails error { @tariff.is_wrong_with_quote(error, quantity) }
   claim if succeeds { result.total.units == @tariff.billed(quantity) }
   claim if succeeds {
-    result.lines.sum(line => line.amount.units) == result.total.units
+    result.lines.sum(line => line.amount.units) == @tariff.ladder.subtotal(quantity)
+  }
+
+  claim if succeeds {
+    result.lines.sum(line => line.amount.units) + (result.adjustment?.amount.units else 0)
+      == result.total.units
+  }
+
+  claim if succeeds {
+    result.adjustment?.limit == overall_limit(@tariff.terms, @tariff.ladder.subtotal(quantity))
   }
 
   claim if succeeds { result.lines.sum(line => line.units) == quantity }
@@ -123,7 +146,12 @@ pub fn Schedule.quote(self, quantity: Int) -> Quote<Money> fails QuantityError {
     limit: line.limit,
   })
 
-  Quote { lines, total: Money.units(quote.total) }
+  adjustment = quote.adjustment.map(found => Adjustment<Money> {
+    limit: found.limit,
+    amount: Money.units(found.amount),
+  })
+
+  Quote { lines, adjustment, total: Money.units(quote.total) }
 }
 
 // Returns how much the total changes when `added` units join `quantity`. That's negative if the

@@ -1,0 +1,39 @@
+// The terms that a user puts on the whole order.
+part of tiers
+
+// A quantity's own price is the bands' rounded total, raised to `minimum` or lowered to `cap`.
+pub data Terms<Money: Addable> { minimum: Money = 0, cap: Money? = none }
+
+// Why terms were refused.
+pub type TermsError = negative_overall_minimum | negative_overall_cap | overall_minimum_above_cap
+
+TermsError is Shown {
+  fn text(self) -> Text {
+    match self {
+      :negative_overall_minimum => "the overall minimum can't be negative"
+      :negative_overall_cap => "the overall cap can't be negative"
+      :overall_minimum_above_cap => "the overall minimum can't be above the overall cap"
+    }
+  }
+}
+
+// Returns what's wrong with some terms, if anything is.
+fn fault_in_terms(terms: Terms<Int>) -> TermsError? {
+  claim (result is none) == are_sound_terms(terms)
+  claim if result is some(error) { is_wrong_with_terms(error, terms) }
+
+  if terms.minimum < 0 { return :negative_overall_minimum }
+  cap = try terms.cap
+  if cap < 0 { return :negative_overall_cap }
+  if terms.minimum > cap { :overall_minimum_above_cap } else { none }
+}
+
+// Raises an amount to the overall minimum, or lowers it to the cap. `scale` of the amount's units
+// make a coin.
+fn apply_limits(terms: Terms<Int>, amount: i128, scale: Scale = 1) -> i128 {
+  proved require are_sound_terms(terms)
+  claim result == limited(terms, amount, scale)
+
+  raised = max(amount, i128(terms.minimum) * scale)
+  if terms.cap is some(cap) { min(raised, i128(cap) * scale) } else { raised }
+}
