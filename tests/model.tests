@@ -1,7 +1,7 @@
 // Compares the package with a plain model, which keeps exact amounts in integers of any size and
 // finds budgets and cliffs by trying every quantity.
 import big { Integer }
-import tiers { Affordable, Band, Basis, Cliff, Limit, Line, Rate, Schedule }
+import tiers { Adjustment, Affordable, Band, Basis, Cliff, Limit, Line, Rate, Schedule, Terms }
 
 type Yen = Decimal(0)
 type Usd = Decimal(2)
@@ -12,7 +12,17 @@ type Nano = Decimal(9)
 // The fewest and the most places that money can have, and some that are used in between.
 type Currency = yen | usd | dinar | bitcoin | nano
 
-data Model<Money: Decimal> { bands: List<Band<Money>>, per: Int, rounding: Round }
+data Model<Money: Decimal> {
+  bands: List<Band<Money>>,
+  per: Int,
+  rounding: Round,
+  terms: Terms<Money> = Terms {},
+}
+
+fn Model.schedule(self) -> Schedule<Money> {
+  plain = Schedule<Money>.new(@bands, @per, @rounding)
+  if @terms == Terms<Money> {} { plain } else { plain.with_terms(@terms) }
+}
 
 // Exact amounts are in billionths of the money's smallest unit, times `per`.
 fn Model.exact(self, amount: Money) -> Integer {
@@ -61,7 +71,27 @@ fn Model.exact_total(self, quantity: Int) -> Integer {
   total
 }
 
-fn Model.total(self, quantity: Int) -> Money? { @round(@exact_total(quantity)) }
+fn Model.bands_total(self, quantity: Int) -> Money? { @round(@exact_total(quantity)) }
+
+fn Model.total(self, quantity: Int) -> Money? {
+  rounded = @bands_total(quantity) else return @terms.cap
+  if @terms.cap is some(cap) and rounded > cap { cap } else { max(rounded, @terms.minimum) }
+}
+
+fn Model.adjustment(self, bands_total: Money) -> Adjustment<Money>? {
+  if bands_total < @terms.minimum {
+    return Adjustment { limit: :minimum, amount: @terms.minimum - bands_total }
+  }
+
+  cap = try @terms.cap
+  if bands_total > cap { Adjustment { limit: :cap, amount: cap - bands_total } } else { none }
+}
+
+fn Model.exact_after_terms(self, quantity: Int) -> Integer {
+  exact = @exact_total(quantity)
+  if exact.compare(@exact(@terms.minimum)) < 0 { return @exact(@terms.minimum) }
+  if @terms.cap is some(cap) and exact.compare(@exact(cap)) > 0 { @exact(cap) } else { exact }
+}
 
 fn Model.cliff_after(self, quantity: Int) -> Cliff<Money>? {
   before = try @total(quantity)
@@ -69,7 +99,7 @@ fn Model.cliff_after(self, quantity: Int) -> Cliff<Money>? {
   if after < before { return Cliff { kind: :fall, quantity, before, after } }
 
   line = @charges(quantity + 1).last() else panic("every quantity has a line")
-  smooth = try @round(@exact_total(quantity).add(@at_rate(@bands[line.band], 1)))
+  smooth = try @round(@exact_after_terms(quantity).add(@at_rate(@bands[line.band], 1)))
   if after > smooth { Cliff { kind: :jump, quantity, before, after } } else { none }
 }
 
@@ -79,14 +109,21 @@ fn expect_same_quote<Money: Decimal>(
   quantity: Int,
 ) {
   total = model.total(quantity) else {
+    expect schedule.total(quantity) fails :too_large
+    expect schedule.quote(quantity) fails :too_large
+    return
+  }
+
+  expect schedule.total(quantity) == total
+  bands_total = model.bands_total(quantity) else {
     expect schedule.quote(quantity) fails :too_large
     return
   }
 
   quote = schedule.quote(quantity)
   charges = model.charges(quantity)
-  expect schedule.total(quantity) == total and quote.total == total
-  expect quote.lines.sum(line => line.amount) == total
+  expect quote.total == total and quote.adjustment == model.adjustment(bands_total)
+  expect quote.lines.sum(line => line.amount) == bands_total
   expect quote.lines.map(line => (line.band, line.units, line.limit))
     == charges.map(charge => (charge.band, charge.units, charge.limit))
 
@@ -163,8 +200,28 @@ test "a small schedule agrees with the model at every quantity and budget" (
   }
 }
 
+// Overall limits that are often among a small schedule's totals.
+type Several = Int where 0 <= it <= 40
+data SmallTerms { minimum: Several, above_minimum: Several? }
+
+test "so does a small schedule with terms" (
+  first: SmallBand,
+  rest: List<SmallBand>,
+  per: SmallPer,
+  rounding: Round,
+  small: SmallTerms,
+) {
+  terms = Terms<Usd> {
+    minimum: Usd.units(small.minimum),
+    cap: small.above_minimum.map(above => Usd.units(small.minimum + above)),
+  }
+
+  plain = small_model<Usd>([first] + rest.first_items(5), per, rounding)
+  expect_same_everywhere(Model { ..plain, terms })
+}
+
 fn expect_same_everywhere<Money: Decimal>(model: Model<Money>) {
-  schedule = Schedule<Money>.new(model.bands, model.per, model.rounding)
+  schedule = model.schedule()
   end = model.bands.last()?.up_to else panic("every small band has an end")
   totals = List.filled_by(end + 1, n => model.total(n) else panic("small totals fit"))
 
@@ -222,16 +279,21 @@ test "huge numbers agree with the model, or are refused because money can't hold
   }
 }
 
-fn expect_same_or_refused<Money: Decimal>(large: LargeCase) {
+test "so do huge numbers with terms" (large: LargeCase, minimum: Natural, cap: Natural?) {
+  terms = Terms<Usd> { minimum: Usd.units(minimum), cap: cap.map(n => Usd.units(max(n, minimum))) }
+  expect_same_or_refused<Usd>(large, terms)
+}
+
+fn expect_same_or_refused<Money: Decimal>(large: LargeCase, terms: Terms<Money> = Terms {}) {
   LargeCase { low, high, boundary, per, rounding, quantity, coins } = large
   bands = [low.band<Money>(boundary), high.band<Money>(none)]
-  model = Model<Money> { bands, per, rounding }
-  if model.total(boundary) is none or model.total(boundary + 1) is none {
-    expect Schedule<Money>.new(model.bands, per, rounding) fails :total_too_large(_)
+  model = Model<Money> { bands, per, rounding, terms }
+  if model.bands_total(boundary) is none or model.bands_total(boundary + 1) is none {
+    expect model.schedule() fails :total_too_large(_)
     return
   }
 
-  schedule = Schedule<Money>.new(model.bands, per, rounding)
+  schedule = model.schedule()
   expect_same_quote(schedule, model, quantity)
   expect schedule.cliffs() == [boundary].filter_map(n => model.cliff_after(n))
   if model.total(quantity) is some(after) and model.total(boundary) is some(before) {
