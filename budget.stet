@@ -13,7 +13,8 @@ fn Tariff.affordable(self, budget: Int) -> Affordable {
 
   if budget < @terms.minimum { return :nothing }
 
-  // Between the two limits, a total is within the budget just when the bands' total is.
+  // Best price changes nothing here, since it only moves an order to a larger one at the same
+  // total. Between the two limits, an own price is within the budget just when the bands' total is.
   last = @ladder.bands[@ladder.bands.size - 1]
   reaches_cap = @terms.cap is some(cap) and budget >= cap
   largest = if reaches_cap { last.last() } else { @ladder.largest_for(budget) else return :nothing }

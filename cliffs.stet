@@ -62,11 +62,12 @@ fn Tariff.cliff_before(self, band: Size) -> Cliff<Int>? {
   quantity = @ladder.bands[band - 1].last()
   prove @ladder.band_at(quantity) == band - 1 and @ladder.band_at(quantity + 1) == band
 
-  before = Int(@ladder.price_in(@terms, band - 1, quantity))
-  after = Int(@ladder.price_in(@terms, band, quantity + 1))
+  before = Int(@deal_for(band - 1, quantity).price)
+  after = Int(@deal_for(band, quantity + 1).price)
   prove covers(@ladder.bands, quantity) and covers(@ladder.bands, quantity + 1)
   if after < before { return Cliff { kind: :fall, quantity, before, after } }
 
+  // An order that's moved costs the same with one more unit, so only one that isn't can jump.
   exact = apply_limits(@terms, @ladder.ticks_for(band - 1, quantity), @ladder.rounding.scale)
 
   // This is rounded too, so that a coin which rounding alone adds isn't taken for a jump.

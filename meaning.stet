@@ -168,7 +168,7 @@ spec fn are_sound_terms(terms: Terms<Int>) -> Bool {
 
 // The user's terms, with their money counted in coins.
 spec fn terms_as_coins<Money: Decimal>(terms: Terms<Money>) -> Terms<Int> {
-  Terms { minimum: terms.minimum.units, cap: terms.cap?.units }
+  Terms { minimum: terms.minimum.units, cap: terms.cap?.units, best_price: terms.best_price }
 }
 
 // Whether an error names the first thing that's wrong with some terms.
@@ -191,12 +191,31 @@ spec fn Ladder.own_price(self, terms: Terms<Int>, quantity: Int) -> Int {
   limited(terms, @subtotal(quantity), 1)
 }
 
-// What a quantity costs.
-spec fn Tariff.billed(self, quantity: Int) -> Int { @ladder.own_price(@terms, quantity) }
+spec fn Ladder.end(self) -> Int { end_of(@bands[@bands.size - 1]) }
+
+// The quantity at or above this one that has the lowest own price, or the smallest of those that
+// tie. This tries every quantity, and not just those that start a band.
+spec fn Ladder.cheapest_from(self, terms: Terms<Int>, quantity: Int) -> Int {
+  claim quantity <= result <= max(quantity, @end())
+  decreases max(@end() - quantity, 0)
+
+  if quantity >= @end() { return quantity }
+  later = @cheapest_from(terms, quantity + 1)
+  if @own_price(terms, later) < @own_price(terms, quantity) { later } else { quantity }
+}
+
+spec fn Tariff.charged_as(self, quantity: Int) -> Int {
+  if @terms.best_price { @ladder.cheapest_from(@terms, quantity) } else { quantity }
+}
+
+// What a quantity costs: the own price of the quantity that it's charged as.
+spec fn Tariff.billed(self, quantity: Int) -> Int {
+  @ladder.own_price(@terms, @charged_as(quantity))
+}
 
 // The exact amount after the terms, which a jump is counted from.
 spec fn Tariff.exact(self, quantity: Int) -> Int {
-  limited(@terms, @ladder.exact(quantity), @ladder.rounding.scale)
+  limited(@terms, @ladder.exact(@charged_as(quantity)), @ladder.rounding.scale)
 }
 
 // Whether a quantity has a band, and a total that money can hold.
@@ -213,13 +232,13 @@ spec fn Tariff.is_wrong_with(self, error: QuantityError, quantity: Int) -> Bool 
 
 // Whether a quantity has a band, and lines whose sum money can hold.
 spec fn Tariff.can_quote(self, quantity: Int) -> Bool {
-  covers(@ladder.bands, quantity) and @ladder.subtotal(quantity) <= Int.max_value()
+  covers(@ladder.bands, quantity) and @ladder.subtotal(@charged_as(quantity)) <= Int.max_value()
 }
 
 // Whether an error gives a true reason to refuse a quote.
 spec fn Tariff.is_wrong_with_quote(self, error: QuantityError, quantity: Int) -> Bool {
   if error is not :too_large { return @ladder.is_outside(error, quantity) }
-  covers(@ladder.bands, quantity) and @ladder.subtotal(quantity) > Int.max_value()
+  covers(@ladder.bands, quantity) and @ladder.subtotal(@charged_as(quantity)) > Int.max_value()
 }
 
 // Whether an error says truly why a quantity has no band.

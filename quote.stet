@@ -1,11 +1,14 @@
 // A total, itemized by band.
 part of tiers
 
-// The lines are in band order. They end with the quantity's band, and start with the last
+// `charged_as` is the quantity that was asked about, unless best price moved the order.
+//
+// The lines are that quantity's, in band order. They end with its band, and start with the last
 // whole-quantity band that was reached, or else with the first band.
 //
 // The lines and the adjustment add up to the total.
 pub data Quote<Money> {
+  charged_as: Int,
   lines: List<Line<Money>>,
   adjustment: Adjustment<Money>? = none,
   total: Money,
@@ -22,11 +25,16 @@ pub data Adjustment<Money> { limit: Limit, amount: Money }
 pub type Limit = minimum | cap
 
 fn Tariff.quote(self, quantity: Int) -> Quote<Int> fails QuantityError {
+  spec charged = @charged_as(quantity)
+
   claim succeeds == @can_quote(quantity)
   claim if fails error { @is_wrong_with_quote(error, quantity) }
-  claim if succeeds { result.total == @billed(quantity) }
   claim if succeeds {
-    result.lines.sum(line => line.amount) == @ladder.subtotal(quantity)
+    result.charged_as == charged and result.total == @billed(quantity)
+  }
+
+  claim if succeeds {
+    result.lines.sum(line => line.amount) == @ladder.subtotal(charged)
   }
 
   claim if succeeds {
@@ -34,10 +42,10 @@ fn Tariff.quote(self, quantity: Int) -> Quote<Int> fails QuantityError {
   }
 
   claim if succeeds {
-    result.adjustment?.limit == overall_limit(@terms, @ladder.subtotal(quantity))
+    result.adjustment?.limit == overall_limit(@terms, @ladder.subtotal(charged))
   }
 
-  claim if succeeds { result.lines.sum(line => line.units) == quantity }
+  claim if succeeds { result.lines.sum(line => line.units) == charged }
   claim if succeeds {
     every line in result.lines { @ladder.is_fair(line.band, line.units, line.amount) }
   }
@@ -51,7 +59,7 @@ fn Tariff.quote(self, quantity: Int) -> Quote<Int> fails QuantityError {
   // No band is left out.
   claim if succeeds {
     every band: Int {
-      if is_charged(@ladder.bands, band, quantity) {
+      if is_charged(@ladder.bands, band, charged) {
         any line in result.lines { line.band == band }
       }
     }
@@ -65,14 +73,15 @@ fn Tariff.quote(self, quantity: Int) -> Quote<Int> fails QuantityError {
   // No other band has a line, and each line has its own band's units.
   claim if succeeds {
     every line in result.lines {
-      is_charged(@ladder.bands, line.band, quantity)
-        and line.units == units_in(@ladder.bands, line.band, quantity)
+      is_charged(@ladder.bands, line.band, charged)
+        and line.units == units_in(@ladder.bands, line.band, charged)
     }
   }
 
-  total = @total(quantity)
-  last = @ladder.band_of(quantity)
-  exact = @ladder.ticks_for(last, quantity)
+  Deal { quantity: charged_as, price } = @deal_for(@ladder.band_of(quantity), quantity)
+  total = Coins.of(price) else fail :too_large
+  last = @ladder.band_of(charged_as)
+  exact = @ladder.ticks_for(last, charged_as)
 
   // An overall cap can give a total even where the lines are too large to show.
   subtotal = Coins.of(@ladder.rounding.round(exact)) else fail :too_large
@@ -80,12 +89,12 @@ fn Tariff.quote(self, quantity: Int) -> Quote<Int> fails QuantityError {
   // Every running total gets the same bias. If each were rounded half to even for itself, a line of
   // exactly 1 coin between 0.5 and 1.5 would be billed as 2, which could pass its band's cap.
   bias = @ladder.rounding.bias(exact)
-  lines = @ladder.lines(last, quantity, bias)
+  lines = @ladder.lines(last, charged_as, bias)
   prove every band: Int {
-    if is_charged(@ladder.bands, band, quantity) { lines[band - lines[0].band].band == band }
+    if is_charged(@ladder.bands, band, charged_as) { lines[band - lines[0].band].band == band }
   }
 
-  Quote { lines, adjustment: adjustment_from(subtotal, total), total }
+  Quote { charged_as, lines, adjustment: adjustment_from(subtotal, total), total }
 }
 
 fn adjustment_from(subtotal: Coins, total: Coins) -> Adjustment<Int>? {

@@ -1,14 +1,19 @@
 // A tariff says what an order costs. Its ladder only says what the bands charge.
 part of tiers
 
-type Tariff { ladder: Ladder, terms: Terms<Int> }
+// With best price, `later_deals` has the best deal past the end of each band but the last, so that
+// a total needs no loop. Without it, that's empty.
+type Tariff { ladder: Ladder, terms: Terms<Int>, later_deals: List<Deal> }
   claim are_sound_terms(@terms)
+  claim @later_deals.size == if @terms.best_price { @ladder.bands.size - 1 } else { 0 }
+  claim every at, deal in @later_deals { @ladder.is_best_after(@terms, at, deal) }
 
 fn Tariff.new(take ladder: Ladder, terms: Terms<Int>) -> Tariff {
   proved require are_sound_terms(terms)
   claim result.ladder == old ladder and result.terms == terms
 
-  Tariff { ladder, terms }
+  later_deals = if terms.best_price { ladder.later_deals(terms) } else { List<Deal>() }
+  Tariff { ladder, terms, later_deals }
 }
 
 // Returns the own price of a quantity in this band, which may be too many coins for an Int.
@@ -19,12 +24,20 @@ fn Ladder.price_in(self, terms: Terms<Int>, at: Size, quantity: Int) -> i128 {
   apply_limits(terms, @rounding.round(@ticks_for(at, quantity)))
 }
 
+// Returns what a quantity in this band is charged as.
+fn Tariff.deal_for(self, at: Size, quantity: Int) -> Deal {
+  proved require holds(@ladder.bands, at, quantity)
+  claim result.quantity == @charged_as(quantity) and result.price == @billed(quantity)
+
+  @ladder.best_deal(@terms, at, quantity, @later_deals.get(at))
+}
+
 fn Tariff.total(self, quantity: Int) -> Coins fails QuantityError {
   claim succeeds == @can_bill(quantity)
   claim if fails error { @is_wrong_with(error, quantity) }
   claim if succeeds { result == @billed(quantity) }
 
-  Coins.of(@ladder.price_in(@terms, @ladder.band_of(quantity), quantity)) else fail :too_large
+  Coins.of(@deal_for(@ladder.band_of(quantity), quantity).price) else fail :too_large
 }
 
 fn Tariff.extra(self, quantity: Int, added: Int) -> Int fails QuantityError {

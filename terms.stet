@@ -2,7 +2,10 @@
 part of tiers
 
 // A quantity's own price is the bands' rounded total, raised to `minimum` or lowered to `cap`.
-pub data Terms<Money: Addable> { minimum: Money = 0, cap: Money? = none }
+//
+// With `best_price`, a quantity is charged as whichever one at or above it has the lowest own
+// price, or as the smallest of those that tie.
+pub data Terms<Money: Addable> { minimum: Money = 0, cap: Money? = none, best_price: Bool = false }
 
 // Why terms were refused.
 pub type TermsError = negative_overall_minimum | negative_overall_cap | overall_minimum_above_cap

@@ -4,7 +4,7 @@ pub module
 
 must not panic
 
-part band, budget, cliffs, ladder, meaning, quote, tariff, terms
+part band, best_price, budget, cliffs, ladder, meaning, quote, tariff, terms
 
 import ./rounding { Coins, Rounding, Scale, Ticks, more_never_rounds_to_less, splits_at }
 
@@ -43,7 +43,9 @@ pub fn Schedule.new(
     }
   }
 
-  claim if succeeds { result.tariff.terms == Terms<Int> { minimum: 0, cap: none } }
+  claim if succeeds {
+    result.tariff.terms == Terms<Int> { minimum: 0, cap: none, best_price: false }
+  }
 
   scale = ticks_in_coin(Money.places, per)
   ladder = Ladder.new(bands.map(band => in_coins(band)), Rounding { scale, mode: rounding })
@@ -57,12 +59,17 @@ pub fn Schedule.with_terms(take self, terms: Terms<Money>) -> Schedule<Money> fa
   claim if succeeds { result.tariff.terms == terms_as_coins(terms) }
   claim if succeeds { result.tariff.ladder == (old self).tariff.ladder }
 
-  counted = Terms<Int> { minimum: terms.minimum.units, cap: terms.cap.map(cap => cap.units) }
+  counted = Terms<Int> {
+    minimum: terms.minimum.units,
+    cap: terms.cap.map(cap => cap.units),
+    best_price: terms.best_price,
+  }
+
   if fault_in_terms(counted) is some(fault) { fail fault }
   Schedule { tariff: Tariff.new(@tariff.ladder, counted) }
 }
 
-// Returns the index of the one band that a quantity is in.
+// Returns the index of the one band that a quantity is in, whatever it's charged as.
 pub fn Schedule.band_of(self, quantity: Int) -> Size fails QuantityError {
   claim succeeds == covers(@tariff.ladder.bands, quantity)
   claim if fails error { @tariff.ladder.is_outside(error, quantity) }
@@ -87,11 +94,14 @@ pub fn Schedule.total(self, quantity: Int) -> Money fails QuantityError {
 
 // Returns the same total, with a line for each band that's part of it, and any adjustment.
 pub fn Schedule.quote(self, quantity: Int) -> Quote<Money> fails QuantityError {
+  spec charged = @tariff.charged_as(quantity)
+
   claim succeeds == @tariff.can_quote(quantity)
   claim if fails error { @tariff.is_wrong_with_quote(error, quantity) }
+  claim if succeeds { result.charged_as == charged }
   claim if succeeds { result.total.units == @tariff.billed(quantity) }
   claim if succeeds {
-    result.lines.sum(line => line.amount.units) == @tariff.ladder.subtotal(quantity)
+    result.lines.sum(line => line.amount.units) == @tariff.ladder.subtotal(charged)
   }
 
   claim if succeeds {
@@ -100,10 +110,10 @@ pub fn Schedule.quote(self, quantity: Int) -> Quote<Money> fails QuantityError {
   }
 
   claim if succeeds {
-    result.adjustment?.limit == overall_limit(@tariff.terms, @tariff.ladder.subtotal(quantity))
+    result.adjustment?.limit == overall_limit(@tariff.terms, @tariff.ladder.subtotal(charged))
   }
 
-  claim if succeeds { result.lines.sum(line => line.units) == quantity }
+  claim if succeeds { result.lines.sum(line => line.units) == charged }
   claim if succeeds {
     every line in result.lines {
       @tariff.ladder.is_fair(line.band, line.units, line.amount.units)
@@ -119,7 +129,7 @@ pub fn Schedule.quote(self, quantity: Int) -> Quote<Money> fails QuantityError {
   // No band is left out.
   claim if succeeds {
     every band: Int {
-      if is_charged(@tariff.ladder.bands, band, quantity) {
+      if is_charged(@tariff.ladder.bands, band, charged) {
         any line in result.lines { line.band == band }
       }
     }
@@ -133,8 +143,8 @@ pub fn Schedule.quote(self, quantity: Int) -> Quote<Money> fails QuantityError {
   // No other band has a line, and each line has its own band's units.
   claim if succeeds {
     every line in result.lines {
-      is_charged(@tariff.ladder.bands, line.band, quantity)
-        and line.units == units_in(@tariff.ladder.bands, line.band, quantity)
+      is_charged(@tariff.ladder.bands, line.band, charged)
+        and line.units == units_in(@tariff.ladder.bands, line.band, charged)
     }
   }
 
@@ -151,7 +161,7 @@ pub fn Schedule.quote(self, quantity: Int) -> Quote<Money> fails QuantityError {
     amount: Money.units(found.amount),
   })
 
-  Quote { lines, adjustment, total: Money.units(quote.total) }
+  Quote { charged_as: quote.charged_as, lines, adjustment, total: Money.units(quote.total) }
 }
 
 // Returns how much the total changes when `added` units join `quantity`. That's negative if the

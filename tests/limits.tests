@@ -1,6 +1,6 @@
 // The overall minimum and cap.
 import tiers { Adjustment, Band, Cliff, Schedule, Terms, TermsError }
-import ./flyers { Usd, flyers }
+import ./price_lists { Usd, flyers }
 
 // Sales are counted in cents.
 fn commission() -> Schedule<Usd> {

@@ -15,6 +15,7 @@ fn in_yen() -> Schedule<Yen> {
 test "a quote in yen is in whole yen" {
   // The exact charges are 2,385.60 and 894.40.
   expect in_yen().quote(150) == Quote<Yen> {
+    charged_as: 150,
     lines: [Line { band: 0, units: 120, amount: 2386 }, Line { band: 1, units: 30, amount: 894 }],
     total: 3280,
   }
@@ -52,6 +53,7 @@ fn in_dinars() -> Schedule<Dinar> {
 test "a quote in dinars keeps its third place" {
   // The exact charges are 0.1375 and 0.0928.
   expect in_dinars().quote(20) == Quote<Dinar> {
+    charged_as: 20,
     lines: [Line { band: 0, units: 11, amount: 0.138 }, Line { band: 1, units: 9, amount: 0.092 }],
     total: 0.230,
   }

@@ -15,6 +15,7 @@ fn amounts(quote: Quote<Usd>) -> List<Usd> { quote.lines.map(line => line.amount
 
 test "each graduated band that's reached has a line" {
   expect mixed().quote(12) == Quote<Usd> {
+    charged_as: 12,
     lines: [Line { band: 0, units: 10, amount: 10 }, Line { band: 1, units: 2, amount: 5 }],
     total: 15,
   }

@@ -1,0 +1,87 @@
+import tiers { Adjustment, Band, Cliff, Line, Quote, Schedule, Terms }
+import ./price_lists { Usd, flyers, freight }
+
+const best = Terms<Usd> { best_price: true }
+
+// The quantity that's charged, and the total.
+fn deal(schedule: Schedule<Usd>, quantity: Int) -> (Int, Usd) {
+  quote = schedule.quote(quantity)
+  expect quote.total == schedule.total(quantity)
+  (quote.charged_as, quote.total)
+}
+
+test "an order is charged as a larger one that costs less, and gets its lines" {
+  expect flyers(best).quote(each(661, 905)) == Quote<Usd> {
+    charged_as: 1000,
+    lines: [Line { band: 2, units: 1000, amount: 100 }],
+    total: 100,
+  }
+
+  expect flyers(best).band_of(905) == 1
+  expect deal(flyers(Terms {}), 905) == (905, 130.63)
+}
+
+test "an order isn't moved for a tie" {
+  expect deal(flyers(best), 660) == (660, 100)
+  expect deal(freight(best), 75) == (75, 150)
+  expect deal(freight(best), 76) == (100, 150)
+}
+
+test "an order can be moved past a band" {
+  expect deal(freight(best), 366) == (366, 549)
+  expect deal(freight(best), each(367, 450, 500, 700)) == (1000, 550)
+}
+
+test "of two larger orders whose rounded totals tie, the smaller is charged" {
+  schedule = Schedule<Usd>.new([
+    Band { basis: :whole_quantity, up_to: 1, flat: 9 },
+    Band { basis: :whole_quantity, up_to: 2, flat: 5, rate: 0.002 },
+    Band { basis: :whole_quantity, flat: 5 },
+  ])
+
+  expect deal(schedule.with_terms(best), 0) == (2, 5)
+}
+
+test "extra amounts, budgets and cliffs go by the best price" {
+  expect flyers(best).extra(905, 95) == 0 and flyers(best).extra(600, 305) == 7.50
+  expect flyers(best).affordable(99.99) == :largest(659)
+  expect flyers(best).affordable(100) == :largest(1000)
+  expect flyers(best).cliffs()
+    == [Cliff<Usd> { kind: :jump, quantity: 100, before: 25, after: 30.13 }]
+  expect freight(best).cliffs().is_empty()
+}
+
+test "best price compares prices that were raised to the overall minimum" {
+  schedule = flyers(Terms { minimum: 120, best_price: true })
+  expect deal(schedule, 820) == (820, 120) and schedule.quote(820).adjustment is none
+  expect schedule.quote(905) == Quote<Usd> {
+    charged_as: 1000,
+    lines: [Line { band: 2, units: 1000, amount: 100 }],
+    adjustment: Adjustment { limit: :minimum, amount: 20 },
+    total: 120,
+  }
+
+  expect schedule.cliffs().is_empty()
+  expect schedule.affordable(120) == :largest(1333)
+}
+
+test "best price compares prices that were lowered to the overall cap" {
+  schedule = flyers(Terms { cap: 90, best_price: true })
+  expect schedule.quote(905) == Quote<Usd> {
+    charged_as: 905,
+    lines: [Line { band: 0, units: 100, amount: 25 }, Line { band: 1, units: 805, amount: 105.63 }],
+    adjustment: Adjustment { limit: :cap, amount: -40.63 },
+    total: 90,
+  }
+
+  expect schedule.affordable(89.99) == :largest(579)
+}
+
+test "an order can be moved to the largest Int" {
+  schedule = Schedule<Usd>.new([
+    Band { basis: :graduated, up_to: Int.max_value() - 1, rate: 0.001 },
+    Band { basis: :whole_quantity, flat: 1 },
+  ])
+
+  expect deal(schedule.with_terms(best), 1005) == (Int.max_value(), 1)
+}
