@@ -16,7 +16,7 @@ fn Ladder.later_deals(self, terms: Terms<Int>) -> List<Deal> {
     invariant deals.size == @bands.size - at
     invariant every done, deal in deals { @is_best_after(terms, @bands.size - 2 - done, deal) }
 
-    deals.push(@best_deal(terms, at, @bands[at - 1].last() + 1, deals.last()))
+    deals.push(@best_deal(terms, at, @first_in(at), deals.last()))
   }
 
   deals.reversed()

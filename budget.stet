@@ -72,8 +72,7 @@ fn Ladder.largest_in(self, at: Size, most: Ticks) -> Int? {
   }
 
   band = @bands[at]
-  first = if at == 0 { 0 } else { @bands[at - 1].last() + 1 }
-  if @ticks_for(at, first) > most { return none }
+  if @ticks_for(at, @first_in(at)) > most { return none }
   if @ticks_for(at, band.last()) <= most { return band.last() }
 
   // The money runs out within the band, so it meets the minimum and doesn't reach the cap.

@@ -24,6 +24,7 @@ fn call_each_method<Money: Decimal>(inputs: Inputs<Money>) {
   _ = schedule.extra(inputs.quantity, inputs.added) catch _ {}
   _ = schedule.affordable(inputs.budget)
   _ = schedule.cliffs()
+  _ = schedule.break_points()
 }
 
 pub type Places0 = Decimal(0)

@@ -100,6 +100,12 @@ fn units_before(bands: [Band<Int>], at: Size) -> Int {
   if at > 0 and bands[at].basis is :graduated { bands[at - 1].last() } else { 0 }
 }
 
+fn Ladder.first_in(self, at: Size) -> Int {
+  proved require at < @bands.size
+
+  if at == 0 { 0 } else { @bands[at - 1].last() + 1 }
+}
+
 fn Ladder.band_of(self, quantity: Int) -> Size fails QuantityError {
   claim succeeds == covers(@bands, quantity)
   claim if fails error { @is_outside(error, quantity) }

@@ -328,3 +328,24 @@ spec fn Tariff.change_after(self, quantity: Int) -> CliffKind? {
 spec fn Tariff.is_cliff(self, kind: CliffKind, quantity: Int, before: Int, after: Int) -> Bool {
   @change_after(quantity) == kind and before == @billed(quantity) and after == @billed(quantity + 1)
 }
+
+// Whether best price would move a quantity, if it were on.
+spec fn Ladder.would_move(self, terms: Terms<Int>, quantity: Int) -> Bool {
+  covers(@bands, quantity) and @cheapest_from(terms, quantity) != quantity
+}
+
+// Whether the quantities that best price would move to `charged_as` are all those from `first` up
+// to it and no others, and `total` is its own price.
+spec fn Ladder.is_break_point(
+  self,
+  terms: Terms<Int>,
+  first: Int,
+  charged_as: Int,
+  total: Int,
+) -> Bool {
+  0 <= first < charged_as <= @end()
+    and total == @own_price(terms, charged_as)
+    and every quantity in 0..charged_as {
+      (@cheapest_from(terms, quantity) == charged_as) == (quantity >= first)
+    }
+}

@@ -4,7 +4,7 @@ pub module
 
 must not panic
 
-part band, best_price, budget, cliffs, ladder, meaning, quote, tariff, terms
+part band, best_price, break_points, budget, cliffs, ladder, meaning, quote, tariff, terms
 
 import ./rounding { Coins, Rounding, Scale, Ticks, more_never_rounds_to_less, splits_at }
 
@@ -205,6 +205,28 @@ pub fn Schedule.cliffs(self) -> List<Cliff<Money>> {
     quantity: cliff.quantity,
     before: Money.units(cliff.before),
     after: Money.units(cliff.after),
+  })
+}
+
+// Lists each stretch of quantities that best price would move, from the lowest up, whether it's on
+// or off. There's one for each quantity that orders are moved to.
+pub fn Schedule.break_points(self) -> List<BreakPoint<Money>> {
+  claim every point in result {
+    @tariff.ladder.is_break_point(@tariff.terms, point.first, point.charged_as, point.total.units)
+  }
+
+  claim every quantity: Int {
+    if @tariff.ladder.would_move(@tariff.terms, quantity) {
+      any point in result { point.first <= quantity < point.charged_as }
+    }
+  }
+
+  claim every at in 1..result.size { result[at - 1].charged_as < result[at].first }
+
+  @tariff.ladder.break_points(@tariff.terms).map(point => BreakPoint<Money> {
+    first: point.first,
+    charged_as: point.charged_as,
+    total: Money.units(point.total),
   })
 }
 
