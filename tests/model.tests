@@ -1,7 +1,9 @@
 // Compares the package with a plain model, which keeps exact amounts in integers of any size and
-// finds budgets and cliffs by trying every quantity.
+// finds budgets, cliffs, best prices and break points by trying every quantity.
 import big { Integer }
-import tiers { Adjustment, Affordable, Band, Basis, Cliff, Limit, Line, Rate, Schedule, Terms }
+import tiers {
+  Adjustment, Affordable, Band, Basis, BreakPoint, Cliff, Limit, Line, Rate, Schedule, Terms,
+}
 
 type Yen = Decimal(0)
 type Usd = Decimal(2)
@@ -73,9 +75,48 @@ fn Model.exact_total(self, quantity: Int) -> Integer {
 
 fn Model.bands_total(self, quantity: Int) -> Money? { @round(@exact_total(quantity)) }
 
-fn Model.total(self, quantity: Int) -> Money? {
+fn Model.own_price(self, quantity: Int) -> Money? {
   rounded = @bands_total(quantity) else return @terms.cap
   if @terms.cap is some(cap) and rounded > cap { cap } else { max(rounded, @terms.minimum) }
+}
+
+// A schedule with no end has too many quantities to try, so there this tries each band's first.
+fn Model.larger_orders(self, quantity: Int) -> List<Int> {
+  if @bands.last()?.up_to is some(end) {
+    return List.filled_by(end - quantity, n => quantity + n + 1)
+  }
+
+  @bands.filter_map(band => band.up_to.map(end => end + 1)).filter(first => first > quantity)
+}
+
+fn Model.cheapest_from(self, quantity: Int) -> Int {
+  var cheapest = quantity, lowest = @own_price(quantity)
+  for larger in @larger_orders(quantity) {
+    price = @own_price(larger) else continue
+    if lowest is some(known) and known <= price { continue }
+    cheapest = larger
+    lowest = price
+  }
+
+  cheapest
+}
+
+fn Model.charged_as(self, quantity: Int) -> Int {
+  if @terms.best_price { @cheapest_from(quantity) } else { quantity }
+}
+
+fn Model.total(self, quantity: Int) -> Money? { @own_price(@charged_as(quantity)) }
+
+fn Model.break_points(self, end: Int) -> List<BreakPoint<Money>> {
+  var points = List<BreakPoint<Money>>()
+  for first in 0..=end {
+    charged_as = @cheapest_from(first)
+    if charged_as == first or points.any(point => point.charged_as == charged_as) { continue }
+    total = @own_price(charged_as) else panic("an order is only moved to a price that fits")
+    points.push(BreakPoint { first, charged_as, total })
+  }
+
+  points
 }
 
 fn Model.adjustment(self, bands_total: Money) -> Adjustment<Money>? {
@@ -88,7 +129,7 @@ fn Model.adjustment(self, bands_total: Money) -> Adjustment<Money>? {
 }
 
 fn Model.exact_after_terms(self, quantity: Int) -> Integer {
-  exact = @exact_total(quantity)
+  exact = @exact_total(@charged_as(quantity))
   if exact.compare(@exact(@terms.minimum)) < 0 { return @exact(@terms.minimum) }
   if @terms.cap is some(cap) and exact.compare(@exact(cap)) > 0 { @exact(cap) } else { exact }
 }
@@ -115,13 +156,15 @@ fn expect_same_quote<Money: Decimal>(
   }
 
   expect schedule.total(quantity) == total
-  bands_total = model.bands_total(quantity) else {
+  charged_as = model.charged_as(quantity)
+  bands_total = model.bands_total(charged_as) else {
     expect schedule.quote(quantity) fails :too_large
     return
   }
 
   quote = schedule.quote(quantity)
-  charges = model.charges(quantity)
+  charges = model.charges(charged_as)
+  expect quote.charged_as == charged_as
   expect quote.total == total and quote.adjustment == model.adjustment(bands_total)
   expect quote.lines.sum(line => line.amount) == bands_total
   expect quote.lines.map(line => (line.band, line.units, line.limit))
@@ -214,6 +257,7 @@ test "so does a small schedule with terms" (
   terms = Terms<Usd> {
     minimum: Usd.units(small.minimum),
     cap: small.above_minimum.map(above => Usd.units(small.minimum + above)),
+    best_price: each(true, false),
   }
 
   plain = small_model<Usd>([first] + rest.first_items(5), per, rounding)
@@ -237,6 +281,7 @@ fn expect_same_everywhere<Money: Decimal>(model: Model<Money>) {
   }
 
   expect schedule.cliffs() == List.filled_by(end, n => n).filter_map(n => model.cliff_after(n))
+  expect schedule.break_points() == model.break_points(end)
 }
 
 // Numbers of any size that a schedule accepts.
@@ -280,7 +325,12 @@ test "huge numbers agree with the model, or are refused because money can't hold
 }
 
 test "so do huge numbers with terms" (large: LargeCase, minimum: Natural, cap: Natural?) {
-  terms = Terms<Usd> { minimum: Usd.units(minimum), cap: cap.map(n => Usd.units(max(n, minimum))) }
+  terms = Terms<Usd> {
+    minimum: Usd.units(minimum),
+    cap: cap.map(n => Usd.units(max(n, minimum))),
+    best_price: each(true, false),
+  }
+
   expect_same_or_refused<Usd>(large, terms)
 }
 
@@ -296,6 +346,7 @@ fn expect_same_or_refused<Money: Decimal>(large: LargeCase, terms: Terms<Money> 
   schedule = model.schedule()
   expect_same_quote(schedule, model, quantity)
   expect schedule.cliffs() == [boundary].filter_map(n => model.cliff_after(n))
+  expect_same_break_point(schedule, model, boundary)
   if model.total(quantity) is some(after) and model.total(boundary) is some(before) {
     expect schedule.extra(boundary, quantity - boundary) == after - before
   } else {
@@ -313,6 +364,21 @@ fn expect_same_or_refused<Money: Decimal>(large: LargeCase, terms: Terms<Money> 
   expect largest == -1 or model.is_within(budget, largest)
   expect largest == Int.max_value() or not model.is_within(budget, largest + 1)
   expect largest > boundary or not model.is_within(budget, boundary + 1)
+}
+
+// With two bands, orders can only be moved to the start of the second.
+fn expect_same_break_point<Money: Decimal>(
+  schedule: Schedule<Money>,
+  model: Model<Money>,
+  boundary: Int,
+) {
+  points = schedule.break_points()
+  expect points.size == if model.cheapest_from(boundary) == boundary { 0 } else { 1 }
+  for point in points {
+    expect point.charged_as == boundary + 1 and model.own_price(boundary + 1) == point.total
+    expect model.cheapest_from(point.first) == point.charged_as
+    expect point.first == 0 or model.cheapest_from(point.first - 1) == point.first - 1
+  }
 }
 
 fn Model.is_within(self, budget: Money, quantity: Int) -> Bool {
@@ -338,5 +404,25 @@ test "a schedule can have a hundred thousand bands" {
     expect schedule.band_of(quantity) == quantity - 1
     expect schedule.total(quantity) == Usd.units(quantity * 100 + (quantity + 1) / 2)
     expect schedule.extra(quantity, 0) == 0
+  }
+}
+
+test "best price is as fast on a hundred thousand bands" {
+  // Each band costs less than the one before it, so every order is moved to the last.
+  count = 100_000
+  bands = List.filled_by(count, at => Band<Usd> {
+    basis: :whole_quantity,
+    up_to: at,
+    flat: Usd.units(count - at),
+  })
+
+  schedule = Schedule<Usd>.new(bands).with_terms(Terms { cap: 900, best_price: true })
+  expect schedule.break_points()
+    == [BreakPoint<Usd> { first: 0, charged_as: count - 1, total: 0.01 }]
+  expect schedule.affordable(0) == :nothing and schedule.cliffs().is_empty()
+
+  // This would run out of time if one of these calls searched the later bands.
+  for quantity in 0..count {
+    expect schedule.total(quantity) == 0.01 and schedule.quote(quantity).charged_as == count - 1
   }
 }
