@@ -20,14 +20,74 @@ fn Ladder.break_points(self, terms: Terms<Int>) -> List<BreakPoint<Int>> {
 
   var points = List<BreakPoint<Int>>()
   for at, deal in @later_deals(terms) {
+    spec start = start_of(@bands, at)
+
+    invariant every point in points {
+      @is_break_point(terms, point.first, point.charged_as, point.total)
+    }
+
+    invariant every quantity in 0..start {
+      if @would_move(terms, quantity) {
+        any point in points { point.first <= quantity < point.charged_as }
+      }
+    }
+
+    invariant every done in 1..points.size { points[done - 1].charged_as < points[done].first }
+    invariant @is_latest(terms, points.last(), start)
+
+    proof {
+      cheapest_in_band(self, terms, at, start_of(@bands, at))
+      cheapest_in_band(self, terms, at, end_of(@bands[at]))
+      price_never_falls(self, terms, at, start_of(@bands, at), end_of(@bands[at]))
+      if at > 0 {
+        none_is_cheaper(self, terms, end_of(@bands[at - 1]), start_of(@bands, at))
+      }
+    }
+
     // A stretch that began in an earlier band already takes in the whole of this one.
-    if points.last() is some(last) and last.charged_as == deal.quantity { continue }
+    if points.last() is some(last) and last.charged_as == deal.quantity {
+      prove every quantity in start_of(@bands, at)..=end_of(@bands[at]) {
+        points[points.size - 1].first <= quantity < points[points.size - 1].charged_as
+      }
+
+      continue
+    }
+
+    prove every quantity: Int {
+      if holds(@bands, at, quantity) {
+        @would_move(terms, quantity) == (@own_price(terms, quantity) > deal.price)
+      }
+    } by {
+      cheapest_in_band(self, terms, at, quantity)
+    }
+
     if @first_dearer(terms, at, Int(deal.price)) is some(first) {
+      proof cheapest_in_band(self, terms, at, first)
+      proof if first > start_of(@bands, at) { cheapest_in_band(self, terms, at, first - 1) }
+      proof starts_a_stretch(self, terms, first)
       points.push(BreakPoint { first, charged_as: deal.quantity, total: Int(deal.price) })
+      prove every quantity: Int {
+        if holds(@bands, at, quantity) and @would_move(terms, quantity) {
+          points[points.size - 1].first <= quantity < points[points.size - 1].charged_as
+        }
+      }
     }
   }
 
+  prove every quantity: Int {
+    if holds(@bands, @bands.size - 1, quantity) { not @would_move(terms, quantity) }
+  } by {
+    cheapest_in_band(self, terms, @bands.size - 1, quantity)
+  }
+
   points
+}
+
+// Whether the last break point so far is the one that runs up to `start`, or else has ended.
+spec fn Ladder.is_latest(self, terms: Terms<Int>, last: BreakPoint<Int>?, start: Int) -> Bool {
+  point = last else return not @would_move(terms, start - 1)
+  if not @would_move(terms, start - 1) { return point.charged_as < start }
+  point.first < start and point.charged_as == @cheapest_from(terms, start - 1)
 }
 
 // Returns the first quantity in a band whose own price is more than another own price.
@@ -40,9 +100,56 @@ fn Ladder.first_dearer(self, terms: Terms<Int>, at: Size, price: Coins) -> Int? 
     }
   }
 
+  prove every quantity: Int {
+    if holds(@bands, at, quantity) {
+      @own_price(terms, quantity) <= @own_price(terms, end_of(@bands[at]))
+    }
+  } by {
+    price_never_falls(self, terms, at, quantity, end_of(@bands[at]))
+  }
+
   if @price_in(terms, at, @bands[at].last()) <= price { return none }
 
   // So `price` is below any cap, and an own price is above it just when the bands' total is.
-  largest = @largest_in(at, @rounding.most_within(price)) else return @first_in(at)
+  most = @rounding.most_within(price)
+  prove every quantity: Int {
+    if holds(@bands, at, quantity) {
+      (@own_price(terms, quantity) > price)
+        == (exact_in(@bands, @rounding.scale, at, quantity) > most)
+    }
+  } by {
+    prove @band_at(quantity) == at
+    splits_at(@rounding, price, most, @exact(quantity))
+  }
+
+  largest = @largest_in(at, most) else return @first_in(at)
+  prove every quantity: Int {
+    if holds(@bands, at, quantity) and quantity <= largest { @own_price(terms, quantity) <= price }
+  } by {
+    price_never_falls(self, terms, at, quantity, largest)
+  }
+
   largest + 1
+}
+
+// A quantity that's moved, and not to the same place as the one before it, is a break point.
+proof fn starts_a_stretch(ladder: Ladder, terms: Terms<Int>, first: Int) {
+  spec target = ladder.cheapest_from(terms, first)
+
+  require ladder.would_move(terms, first)
+  require first == 0 or ladder.cheapest_from(terms, first - 1) != target
+
+  claim ladder.is_break_point(terms, first, target, ladder.own_price(terms, target))
+
+  prove every quantity in first..ladder.cheapest_from(terms, first) {
+    ladder.cheapest_from(terms, quantity) == ladder.cheapest_from(terms, first)
+  } by {
+    none_is_cheaper(ladder, terms, first, quantity)
+  }
+
+  prove every quantity in 0..first {
+    ladder.cheapest_from(terms, quantity) != ladder.cheapest_from(terms, first)
+  } by {
+    none_is_cheaper(ladder, terms, quantity, first - 1)
+  }
 }

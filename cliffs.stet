@@ -62,9 +62,12 @@ fn Tariff.cliff_before(self, band: Size) -> Cliff<Int>? {
   quantity = @ladder.bands[band - 1].last()
   prove @ladder.band_at(quantity) == band - 1 and @ladder.band_at(quantity + 1) == band
 
+  proof one_more_unit(self, quantity)
+
   before = Int(@deal_for(band - 1, quantity).price)
   after = Int(@deal_for(band, quantity + 1).price)
   prove covers(@ladder.bands, quantity) and covers(@ladder.bands, quantity + 1)
+  prove before == @billed(quantity) and after == @billed(quantity + 1)
   if after < before { return Cliff { kind: :fall, quantity, before, after } }
 
   // An order that's moved costs the same with one more unit, so only one that isn't can jump.
@@ -72,6 +75,12 @@ fn Tariff.cliff_before(self, band: Size) -> Cliff<Int>? {
 
   // This is rounded too, so that a coin which rounding alone adds isn't taken for a jump.
   at_plain_rate = @ladder.rounding.round(exact + @ladder.bands[band].rate.units)
+  prove at_plain_rate == @ladder.rounding.rounded(
+    limited(@terms, @ladder.exact(quantity), @ladder.rounding.scale)
+      + @ladder.bands[band].rate.units
+  )
+  proof limits_round_alike(@ladder, @terms, quantity, @ladder.bands[band].rate.units)
+  proof limits_round_alike(@ladder, @terms, @charged_as(quantity), @ladder.bands[band].rate.units)
   if after > at_plain_rate { Cliff { kind: :jump, quantity, before, after } } else { none }
 }
 
@@ -86,14 +95,46 @@ proof fn only_at_boundaries(tariff: Tariff, quantity: Int) {
 
   at = ladder.band_at(quantity)
   if quantity < end_of(ladder.bands[at]) {
-    exact = ladder.exact(quantity)
-    next = ladder.exact(quantity + 1)
-    prove exact <= next <= exact + ladder.bands[at].rate.units
+    rate = ladder.bands[at].rate.units
+    prove ladder.band_at(quantity + 1) == at
+    one_more_unit(tariff, quantity)
+    price_never_falls(ladder, tariff.terms, at, quantity, quantity + 1)
+    limits_round_alike(ladder, tariff.terms, tariff.charged_as(quantity), rate)
+    limits_round_alike(ladder, tariff.terms, quantity + 1, 0)
 
-    // So the rounded total doesn't fall.
-    more_never_rounds_to_less(ladder.rounding, exact, next)
-
-    // Nor does it jump.
-    more_never_rounds_to_less(ladder.rounding, next, exact + ladder.bands[at].rate.units)
+    exact = limited(tariff.terms, ladder.exact(quantity), ladder.rounding.scale)
+    next = limited(tariff.terms, ladder.exact(quantity + 1), ladder.rounding.scale)
+    prove ladder.exact(quantity) <= ladder.exact(quantity + 1) <= ladder.exact(quantity) + rate
+    prove exact <= next <= exact + rate
+    more_never_rounds_to_less(ladder.rounding, next, exact + rate)
   }
+}
+
+// With best price, one more unit never costs less, and costs nothing if the order is moved.
+proof fn one_more_unit(tariff: Tariff, quantity: Int) {
+  require 0 <= quantity < tariff.ladder.end()
+  claim if tariff.terms.best_price { tariff.billed(quantity) <= tariff.billed(quantity + 1) }
+  claim tariff.charged_as(quantity) == quantity
+    or tariff.billed(quantity) == tariff.billed(quantity + 1)
+  claim tariff.billed(quantity) <= tariff.ladder.own_price(tariff.terms, quantity)
+  claim tariff.billed(quantity + 1) <= tariff.ladder.own_price(tariff.terms, quantity + 1)
+
+  unfold tariff.ladder.cheapest_from(tariff.terms, quantity) 1
+  none_is_cheaper(tariff.ladder, tariff.terms, quantity + 1, quantity + 1)
+}
+
+// The overall limits are whole coins, so it makes no difference if they're applied before rounding.
+proof fn limits_round_alike(ladder: Ladder, terms: Terms<Int>, quantity: Int, rate: Int) {
+  spec exact = limited(terms, ladder.exact(quantity), ladder.rounding.scale)
+
+  require are_sound_terms(terms) and covers(ladder.bands, quantity) and rate >= 0
+
+  claim ladder.own_price(terms, quantity) == ladder.rounding.rounded(exact)
+  claim ladder.own_price(terms, quantity) <= ladder.rounding.rounded(exact + rate)
+
+  prove ladder.exact(quantity) >= 0
+  rounds_around(ladder.rounding, terms.minimum, ladder.exact(quantity))
+  if terms.cap is some(cap) { rounds_around(ladder.rounding, cap, ladder.exact(quantity)) }
+  after_terms = limited(terms, ladder.exact(quantity), ladder.rounding.scale)
+  more_never_rounds_to_less(ladder.rounding, after_terms, after_terms + rate)
 }

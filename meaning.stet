@@ -188,6 +188,8 @@ spec fn limited(terms: Terms<Int>, amount: Int, scale: Int) -> Int {
 
 // A quantity's own price: the bands' total, within the overall minimum and cap.
 spec fn Ladder.own_price(self, terms: Terms<Int>, quantity: Int) -> Int {
+  opaque
+
   limited(terms, @subtotal(quantity), 1)
 }
 
@@ -196,6 +198,8 @@ spec fn Ladder.end(self) -> Int { end_of(@bands[@bands.size - 1]) }
 // The quantity at or above this one that has the lowest own price, or the smallest of those that
 // tie. This tries every quantity, and not just those that start a band.
 spec fn Ladder.cheapest_from(self, terms: Terms<Int>, quantity: Int) -> Int {
+  opaque
+
   claim quantity <= result <= max(quantity, @end())
   decreases max(@end() - quantity, 0)
 

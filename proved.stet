@@ -25,7 +25,7 @@ pub proof fn no_unit_is_on_the_wrong_line(schedule: Schedule<Usd>, quantity: Int
   prove lines[at].band == lines[0].band + at and lines[at].units >= 0
   prove if at + 1 < lines.size { lines[at + 1].band == lines[at].band + 1 }
   prove if at > 0 { lines[at].band == lines[at - 1].band + 1 }
-  prove 0 <= counted <= quantity
+  prove 0 <= counted <= schedule.quote(quantity).charged_as
 }
 
 // Somebody who pays as they go ends up paying the same as somebody who orders it all at once.
@@ -59,7 +59,9 @@ pub proof fn nothing_is_a_refund(schedule: Schedule<Usd>, quantity: Int) {
   require schedule.total(quantity) succeeds
 
   claim schedule.total(quantity) >= 0
-  claim every line in schedule.quote(quantity).lines { line.amount >= 0 }
+  claim if schedule.quote(quantity) returns quote {
+    every line in quote.lines { line.amount >= 0 }
+  }
 }
 
 // A seller whose bands are all graduated never gets less for one more unit, however it's rounded.

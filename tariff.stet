@@ -29,6 +29,7 @@ fn Tariff.deal_for(self, at: Size, quantity: Int) -> Deal {
   proved require holds(@ladder.bands, at, quantity)
   claim result.quantity == @charged_as(quantity) and result.price == @billed(quantity)
 
+  proof cheapest_in_band(@ladder, @terms, at, quantity)
   @ladder.best_deal(@terms, at, quantity, @later_deals.get(at))
 }
 
