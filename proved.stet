@@ -78,3 +78,60 @@ pub proof fn graduated_totals_never_fall(
 
   claim schedule.extra(quantity, 1) >= 0
 }
+
+// Nobody's bill is outside the overall limits, or differs from what its own rows come to.
+pub proof fn a_bill_keeps_to_its_terms(bands: Schedule<Usd>, terms: Terms<Usd>, quantity: Int) {
+  spec schedule = bands.with_terms(terms)
+  spec total = schedule.total(quantity)
+
+  require bands.with_terms(terms) succeeds and schedule.total(quantity) succeeds
+
+  claim terms.minimum <= total <= (terms.cap else total)
+  claim if schedule.quote(quantity) returns quote {
+    quote.lines.sum(line => line.amount.units) + (quote.adjustment?.amount.units else 0)
+      == total.units
+  }
+}
+
+// With best price, nobody could save by ordering more.
+pub proof fn no_larger_order_costs_less(
+  bands: Schedule<Usd>,
+  terms: Terms<Usd>,
+  quantity: Int,
+  larger: Int,
+) {
+  spec schedule = bands.with_terms(terms)
+
+  require terms.best_price and bands.with_terms(terms) succeeds and quantity <= larger
+  require schedule.total(quantity) succeeds and schedule.total(larger) succeeds
+
+  claim schedule.total(quantity) <= schedule.total(larger)
+}
+
+// Best price never makes up a price, shrinks an order, or moves one without saving money.
+pub proof fn best_price_is_a_real_price(bands: Schedule<Usd>, terms: Terms<Usd>, quantity: Int) {
+  spec plain = bands.with_terms(Terms { ..terms, best_price: false })
+  spec quote = bands.with_terms(terms).quote(quantity)
+
+  require bands.with_terms(terms) succeeds and bands.with_terms(terms).quote(quantity) succeeds
+
+  claim quote.charged_as >= quantity and quote.total == plain.total(quote.charged_as)
+  claim if quote.charged_as != quantity and plain.total(quantity) returns own { quote.total < own }
+}
+
+// Somebody who reads a printed break point is charged just what it says.
+pub proof fn a_break_point_is_honored(
+  bands: Schedule<Usd>,
+  terms: Terms<Usd>,
+  at: Int,
+  quantity: Int,
+) {
+  spec schedule = bands.with_terms(terms)
+  spec point = schedule.break_points()[at]
+
+  require terms.best_price and bands.with_terms(terms) succeeds
+  require 0 <= at < schedule.break_points().size and point.first <= quantity < point.charged_as
+
+  claim schedule.total(quantity) == point.total
+  claim if schedule.quote(quantity) returns quote { quote.charged_as == point.charged_as }
+}

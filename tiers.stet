@@ -90,6 +90,11 @@ pub fn Schedule.total(self, quantity: Int) -> Money fails QuantityError {
   claim succeeds == @tariff.can_bill(quantity)
   claim if fails error { @tariff.is_wrong_with(error, quantity) }
   claim if succeeds { result.units == @tariff.billed(quantity) }
+  claim every larger in quantity..=@tariff.ladder.end() {
+    if succeeds and @tariff.terms.best_price { result.units <= @tariff.billed(larger) }
+  } by {
+    none_is_cheaper(@tariff.ladder, @tariff.terms, quantity, @tariff.charged_as(larger))
+  }
 
   Money.units(@tariff.total(quantity))
 }
@@ -101,6 +106,16 @@ pub fn Schedule.quote(self, quantity: Int) -> Quote<Money> fails QuantityError {
   claim succeeds == @tariff.can_quote(quantity)
   claim if fails error { @tariff.is_wrong_with_quote(error, quantity) }
   claim if succeeds { result.charged_as == charged }
+
+  // An order is only moved past quantities that cost more.
+  claim every passed in quantity..charged {
+    if succeeds {
+      result.total.units < @tariff.ladder.own_price(@tariff.terms, passed)
+    }
+  } by {
+    none_is_cheaper(@tariff.ladder, @tariff.terms, quantity, passed)
+  }
+
   claim if succeeds { result.total.units == @tariff.billed(quantity) }
   claim if succeeds {
     result.lines.sum(line => line.amount.units) == @tariff.ladder.subtotal(charged)
