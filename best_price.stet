@@ -58,7 +58,6 @@ proof fn cheapest_in_band(ladder: Ladder, terms: Terms<Int>, at: Int, quantity: 
   claim ladder.cheapest_from(terms, quantity)
     == if at < ladder.bands.size - 1 and saves { later } else { quantity }
 
-  unfold ladder.cheapest_from(terms, quantity) 1
   if quantity < end_of(ladder.bands[at]) {
     cheapest_in_band(ladder, terms, at, quantity + 1)
     price_never_falls(ladder, terms, at, quantity, quantity + 1)
@@ -79,6 +78,5 @@ proof fn none_is_cheaper(ladder: Ladder, terms: Terms<Int>, quantity: Int, large
 
   claim if larger <= cheapest { ladder.cheapest_from(terms, larger) == cheapest }
 
-  unfold ladder.cheapest_from(terms, quantity) 1
   if quantity < larger { none_is_cheaper(ladder, terms, quantity + 1, larger) }
 }

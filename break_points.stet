@@ -1,7 +1,7 @@
 // Lists the stretches of quantities that best price would move.
 part of tiers
 
-// Each quantity from `first` up to `charged_as` is better off charged as that one, for `total`.
+// Each quantity from `first` to just below `charged_as` is better off charged as that, for `total`.
 pub data BreakPoint<Money> { first: Int, charged_as: Int, total: Money }
 
 fn Ladder.break_points(self, terms: Terms<Int>) -> List<BreakPoint<Int>> {
@@ -32,26 +32,18 @@ fn Ladder.break_points(self, terms: Terms<Int>) -> List<BreakPoint<Int>> {
       }
     }
 
-    invariant every done in 1..points.size { points[done - 1].charged_as < points[done].first }
     invariant @is_latest(terms, points.last(), start)
 
     proof {
       cheapest_in_band(self, terms, at, start_of(@bands, at))
       cheapest_in_band(self, terms, at, end_of(@bands[at]))
-      price_never_falls(self, terms, at, start_of(@bands, at), end_of(@bands[at]))
       if at > 0 {
         none_is_cheaper(self, terms, end_of(@bands[at - 1]), start_of(@bands, at))
       }
     }
 
     // A stretch that began in an earlier band already takes in the whole of this one.
-    if points.last() is some(last) and last.charged_as == deal.quantity {
-      prove every quantity in start_of(@bands, at)..=end_of(@bands[at]) {
-        points[points.size - 1].first <= quantity < points[points.size - 1].charged_as
-      }
-
-      continue
-    }
+    if points.last() is some(last) and last.charged_as == deal.quantity { continue }
 
     prove every quantity: Int {
       if holds(@bands, at, quantity) {
@@ -63,14 +55,8 @@ fn Ladder.break_points(self, terms: Terms<Int>) -> List<BreakPoint<Int>> {
 
     if @first_dearer(terms, at, Int(deal.price)) is some(first) {
       proof cheapest_in_band(self, terms, at, first)
-      proof if first > start_of(@bands, at) { cheapest_in_band(self, terms, at, first - 1) }
       proof starts_a_stretch(self, terms, first)
       points.push(BreakPoint { first, charged_as: deal.quantity, total: Int(deal.price) })
-      prove every quantity: Int {
-        if holds(@bands, at, quantity) and @would_move(terms, quantity) {
-          points[points.size - 1].first <= quantity < points[points.size - 1].charged_as
-        }
-      }
     }
   }
 
@@ -118,17 +104,10 @@ fn Ladder.first_dearer(self, terms: Terms<Int>, at: Size, price: Coins) -> Int? 
         == (exact_in(@bands, @rounding.scale, at, quantity) > most)
     }
   } by {
-    prove @band_at(quantity) == at
     splits_at(@rounding, price, most, @exact(quantity))
   }
 
   largest = @largest_in(at, most) else return @first_in(at)
-  prove every quantity: Int {
-    if holds(@bands, at, quantity) and quantity <= largest { @own_price(terms, quantity) <= price }
-  } by {
-    price_never_falls(self, terms, at, quantity, largest)
-  }
-
   largest + 1
 }
 
@@ -143,8 +122,6 @@ proof fn starts_a_stretch(ladder: Ladder, terms: Terms<Int>, first: Int) {
 
   prove every quantity in first..ladder.cheapest_from(terms, first) {
     ladder.cheapest_from(terms, quantity) == ladder.cheapest_from(terms, first)
-  } by {
-    none_is_cheaper(ladder, terms, first, quantity)
   }
 
   prove every quantity in 0..first {

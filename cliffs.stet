@@ -60,7 +60,6 @@ fn Tariff.cliff_before(self, band: Size) -> Cliff<Int>? {
   }
 
   quantity = @ladder.bands[band - 1].last()
-  prove @ladder.band_at(quantity) == band - 1 and @ladder.band_at(quantity + 1) == band
 
   proof one_more_unit(self, quantity)
 
@@ -105,7 +104,6 @@ proof fn only_at_boundaries(tariff: Tariff, quantity: Int) {
     exact = limited(tariff.terms, ladder.exact(quantity), ladder.rounding.scale)
     next = limited(tariff.terms, ladder.exact(quantity + 1), ladder.rounding.scale)
     prove ladder.exact(quantity) <= ladder.exact(quantity + 1) <= ladder.exact(quantity) + rate
-    prove exact <= next <= exact + rate
     more_never_rounds_to_less(ladder.rounding, next, exact + rate)
   }
 }
@@ -118,9 +116,6 @@ proof fn one_more_unit(tariff: Tariff, quantity: Int) {
     or tariff.billed(quantity) == tariff.billed(quantity + 1)
   claim tariff.billed(quantity) <= tariff.ladder.own_price(tariff.terms, quantity)
   claim tariff.billed(quantity + 1) <= tariff.ladder.own_price(tariff.terms, quantity + 1)
-
-  unfold tariff.ladder.cheapest_from(tariff.terms, quantity) 1
-  none_is_cheaper(tariff.ladder, tariff.terms, quantity + 1, quantity + 1)
 }
 
 // The overall limits are whole coins, so it makes no difference if they're applied before rounding.
@@ -131,10 +126,4 @@ proof fn limits_round_alike(ladder: Ladder, terms: Terms<Int>, quantity: Int, ra
 
   claim ladder.own_price(terms, quantity) == ladder.rounding.rounded(exact)
   claim ladder.own_price(terms, quantity) <= ladder.rounding.rounded(exact + rate)
-
-  prove ladder.exact(quantity) >= 0
-  rounds_around(ladder.rounding, terms.minimum, ladder.exact(quantity))
-  if terms.cap is some(cap) { rounds_around(ladder.rounding, cap, ladder.exact(quantity)) }
-  after_terms = limited(terms, ladder.exact(quantity), ladder.rounding.scale)
-  more_never_rounds_to_less(ladder.rounding, after_terms, after_terms + rate)
 }

@@ -70,11 +70,3 @@ pub proof fn splits_at(rounding: Rounding, coins: Int, most: Int, exact: Int) {
   require most >= 0 and exact >= 0 and rounding.rounded(most) <= coins < rounding.rounded(most + 1)
   claim (rounding.rounded(exact) <= coins) == (exact <= most)
 }
-
-// A whole number of coins stays as it is, and no other amount is rounded past it.
-pub proof fn rounds_around(rounding: Rounding, coins: Int, exact: Int) {
-  require coins >= 0 and exact >= 0
-  claim rounding.rounded(coins * rounding.scale) == coins
-  claim if exact <= coins * rounding.scale { rounding.rounded(exact) <= coins }
-  claim if exact >= coins * rounding.scale { rounding.rounded(exact) >= coins }
-}

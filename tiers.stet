@@ -6,9 +6,7 @@ must not panic
 
 part band, best_price, break_points, budget, cliffs, ladder, meaning, quote, tariff, terms
 
-import ./rounding {
-  Coins, Rounding, Scale, Ticks, more_never_rounds_to_less, rounds_around, splits_at,
-}
+import ./rounding { Coins, Rounding, Scale, Ticks, more_never_rounds_to_less, splits_at }
 
 // The largest `per` that leaves room for every exact amount in 128 bits.
 pub const max_per = 1 << 32
