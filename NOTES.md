@@ -1,29 +1,29 @@
 # Notes
 
 ## Open questions about the spec
-- **What is "the exact amount after the terms", which a jump is counted from?** The bands' exact total for the quantity charged, raised to the overall minimum or lowered to the cap. So an exact 24.996 under a minimum of 25 counts as 25, though it rounds to 25.00 and its quote has no adjustment.
-- **Does "need no change" cover a program that spells out every field of a `Quote`?** It can't, if a quote is to have fields for the quantity charged and the adjustment. A program that builds a `Quote` has to add `charged_as`, and a pattern such as `Quote { lines, total }` has to end with `..`. One that reads fields by name, or matches every error, needs no change.
+- **What if the nearest multiple of the cash step is outside the overall minimum or cap?** The ticket would bill 100.00 under a cap of 99.98 with a step of 0.05, which breaks rule 2. So rule 2 wins, and just those prices go to the nearest multiple within the limits: 99.95 there, and 10.05 for a minimum of 10.02. The amount that a rate explains is rounded the same way, so that this makes no jump. Terms with no multiple between their minimum and cap are refused, since no total could keep both rule 2 and rule 10. Limits that are multiples of the step never clash.
 
 ## Rules that must always hold
-1. A quantity's own price is the exact amount that the bands describe, rounded once, and then raised to the overall minimum or lowered to the overall cap. Without best price, that's my total.
-2. My total is within the overall minimum and cap, and my lines and adjustment add up to it exactly. Rounding never takes a line past its band's minimum or cap.
+1. A quantity's own price is the exact amount that the bands describe, rounded once, and then raised to the overall minimum or lowered to the overall cap. With a cash step, it's then rounded to the nearest multiple of the step that's within those limits, and halfway goes up in every rounding mode. Without best price, that's my total.
+2. My total is within the overall minimum and cap, and my lines, adjustment and cash rounding add up to it exactly. Rounding never takes a line past its band's minimum or cap.
 3. A quantity on a boundary is in one band only, and no unit of the quantity charged is charged twice or left out.
 4. Adding to my order in steps costs the same as ordering it all at once.
 5. The quantity that I'm told I can afford is within my budget, and no larger one is, even where a bigger order costs less.
-6. Every place where one more unit makes my total jump or fall is listed, and no other.
+6. Every place where one more unit makes my total jump or fall is listed, and no other. A cash step alone never makes a jump.
 7. A number that's out of range is refused. It never gives a wrong amount or a crash.
 8. With best price, no larger order costs less than mine, and I pay the true own price of the quantity that my quote names. My order is only moved if that saves money, and then to the smallest quantity that saves the most.
 9. The extra amount, the affordable quantity, the cliffs and the break points all agree with the totals that I'd really pay.
+10. With a cash step, every total is a multiple of it.
 
 ## Other rules
 - A line is the step between two rounded running totals, so a part of a cent that one line loses goes to the next. Two bands with the same exact charge can differ by a cent. Under `:half_even`, a running total that's a tie goes up, unless the bands' total is a tie that goes down.
 - A band that's reached has a line even if it charges nothing.
-- A line's `limit` goes by the exact charge, before rounding. A charge that just equals the minimum or the cap has none. A quote's adjustment goes by the rounded total, so it's never 0.
-- A budget is compared with the rounded total. A negative budget covers nothing.
+- A line's `limit` goes by the exact charge, before rounding. A charge that just equals the minimum or the cap has none. A quote's adjustment goes by the bands' rounded total, before any cash step, so it's never 0.
+- A budget is compared with the rounded total, after any cash step. A negative budget covers nothing.
 - A jump or a fall that's too small to change the rounded total isn't listed, and nor is the end of the last band.
 - `extra` takes a negative `added`, as long as the quantity that's left is in a band.
-- A schedule is refused if money can't hold the bands' total on either side of one of its boundaries, even if an overall cap would lower it.
-- Terms with several mistakes are refused for the first of these: a negative minimum, a negative cap, a minimum above the cap.
+- A schedule is refused if money can't hold the bands' total on either side of one of its boundaries, even if an overall cap would lower it. Terms are refused if their cash step rounds an own price there to more than money can hold, even if best price would move that order.
+- Terms with several mistakes are refused for the first of these: a negative minimum, a negative cap, a minimum above the cap, a cash step that's zero or negative, no multiple of it within the limits, a price at a boundary that it makes too large.
 
 ### Settled by the owner
 - **Each band chooses between graduated and whole-quantity,** and a schedule may mix them. A whole-quantity band replaces all the bands before it, and a graduated band adds to the total at the end of the band before it.
@@ -35,3 +35,5 @@
 - **A budget is `:unlimited` if it covers the largest Int,** even if the last band has a rate and no cap. At 0.02 for a billion bytes, a budget of 200 million is.
 - **The limits on numbers are wide enough.** A rate stops at about 9.2 billion, `per` stops at 2^32, and money with more than 9 places is refused.
 - **No rate or amount can be negative,** so a total is never a refund.
+- **A jump is counted from the exact amount after the terms:** the bands' exact total for the quantity charged, raised to the overall minimum or lowered to the cap. So an exact 24.996 under a minimum of 25 counts as 25, though it rounds to 25.00 and its quote has no adjustment.
+- **A program that spells out every field of a `Quote` may need an edit when a quote gains one.** One that builds a `Quote` has to give `charged_as`, and a pattern such as `Quote { lines, total }` has to end with `..`. One that reads fields by name needs no change.
