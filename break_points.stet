@@ -96,15 +96,17 @@ fn Ladder.first_dearer(self, terms: Terms<Int>, at: Size, price: Coins) -> Int? 
 
   if @price_in(terms, at, @bands[at].last()) <= price { return none }
 
-  // So `price` is below any cap, and an own price is above it just when the bands' total is.
-  most = @rounding.most_within(price)
+  // So `price` is below any cap, and an own price is above it just when the bands' total is above
+  // `coins`.
+  coins = most_before_step(terms, price)
+  most = @rounding.most_within(coins)
   prove every quantity: Int {
     if holds(@bands, at, quantity) {
       (@own_price(terms, quantity) > price)
         == (exact_in(@bands, @rounding.scale, at, quantity) > most)
     }
   } by {
-    splits_at(@rounding, price, most, @exact(quantity))
+    splits_at(@rounding, coins, most, @exact(quantity))
   }
 
   largest = @largest_in(at, most) else return @first_in(at)

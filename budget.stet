@@ -11,18 +11,20 @@ pub type Affordable = nothing | largest(Int) | unlimited
 fn Tariff.affordable(self, budget: Int) -> Affordable {
   claim @is_best_for(budget, result)
 
-  if budget < @terms.minimum { return :nothing }
+  if budget < price_for(@terms, @terms.minimum) { return :nothing }
 
   // Best price changes nothing here, since it only moves an order to a larger one at the same
-  // total. Between the two limits, an own price is within the budget just when the bands' total is.
+  // total. Between the two limits, an own price is within the budget just when the bands' total is
+  // no more than `most`.
+  most = most_before_step(@terms, budget)
   last = @ladder.bands[@ladder.bands.size - 1]
-  reaches_cap = @terms.cap is some(cap) and budget >= cap
-  largest = if reaches_cap { last.last() } else { @ladder.largest_for(budget) else return :nothing }
+  reaches_cap = @terms.cap is some(cap) and budget >= price_for(@terms, cap)
+  largest = if reaches_cap { last.last() } else { @ladder.largest_for(most) else return :nothing }
   if last.up_to is none and largest == Int.max_value() { :unlimited } else { :largest(largest) }
 }
 
 // Returns the largest quantity for which the bands' rounded total is no more than `coins`.
-fn Ladder.largest_for(self, coins: Coins) -> Int? {
+fn Ladder.largest_for(self, coins: ManyCoins) -> Int? {
   claim if result is some(largest) { covers(@bands, largest) and @subtotal(largest) <= coins }
   claim every quantity: Int {
     if covers(@bands, quantity) and quantity > (result else -1) { @subtotal(quantity) > coins }

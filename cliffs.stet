@@ -80,7 +80,10 @@ fn Tariff.cliff_before(self, band: Size) -> Cliff<Int>? {
   )
   proof limits_round_alike(@ladder, @terms, quantity, @ladder.bands[band].rate.units)
   proof limits_round_alike(@ladder, @terms, @charged_as(quantity), @ladder.bands[band].rate.units)
-  if after > at_plain_rate { Cliff { kind: :jump, quantity, before, after } } else { none }
+
+  // Nor is what the cash step alone adds.
+  explained = price_for(@terms, at_plain_rate)
+  if after > explained { Cliff { kind: :jump, quantity, before, after } } else { none }
 }
 
 // Within a band, one more unit adds between nothing and its rate.

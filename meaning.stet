@@ -163,12 +163,17 @@ spec fn Ladder.exact(self, quantity: Int) -> Int {
 spec fn Ladder.subtotal(self, quantity: Int) -> Int { @rounding.rounded(@exact(quantity)) }
 
 spec fn are_sound_terms(terms: Terms<Int>) -> Bool {
-  0 <= terms.minimum <= (terms.cap else terms.minimum)
+  0 <= terms.minimum <= (terms.cap else terms.minimum) and (terms.cash_step else 1) > 0
 }
 
 // The user's terms, with their money counted in coins.
 spec fn terms_as_coins<Money: Decimal>(terms: Terms<Money>) -> Terms<Int> {
-  Terms { minimum: terms.minimum.units, cap: terms.cap?.units, best_price: terms.best_price }
+  Terms {
+    minimum: terms.minimum.units,
+    cap: terms.cap?.units,
+    best_price: terms.best_price,
+    cash_step: terms.cash_step?.units,
+  }
 }
 
 // Whether an error names the first thing that's wrong with some terms.
@@ -177,6 +182,9 @@ spec fn is_wrong_with_terms(error: TermsError, terms: Terms<Int>) -> Bool {
     :negative_overall_minimum => terms.minimum < 0
     :negative_overall_cap => terms.cap is some(cap) and cap < 0 <= terms.minimum
     :overall_minimum_above_cap => terms.cap is some(cap) and 0 <= cap < terms.minimum
+    :cash_step_not_positive => are_sound_terms(Terms { ..terms, cash_step: none })
+      and terms.cash_step is some(step)
+      and step <= 0
   }
 }
 
@@ -186,11 +194,19 @@ spec fn limited(terms: Terms<Int>, amount: Int, scale: Int) -> Int {
   if amount < terms.minimum * scale { terms.minimum * scale } else { amount }
 }
 
-// A quantity's own price: the bands' total, within the overall minimum and cap.
+// An amount of coins, rounded to the nearest multiple of any cash step. Halfway goes up.
+spec fn in_cash(terms: Terms<Int>, amount: Int) -> Int {
+  step = terms.cash_step else return amount
+  if step <= 0 { return amount }
+  below = amount - amount % step
+  if 2 * (amount - below) >= step { below + step } else { below }
+}
+
+// A quantity's own price: the bands' total, within the overall minimum and cap, and then in cash.
 spec fn Ladder.own_price(self, terms: Terms<Int>, quantity: Int) -> Int {
   opaque
 
-  limited(terms, @subtotal(quantity), 1)
+  in_cash(terms, limited(terms, @subtotal(quantity), 1))
 }
 
 spec fn Ladder.end(self) -> Int { end_of(@bands[@bands.size - 1]) }
@@ -234,15 +250,16 @@ spec fn Tariff.is_wrong_with(self, error: QuantityError, quantity: Int) -> Bool 
     or (covers(@ladder.bands, quantity) and @billed(quantity) > Int.max_value())
 }
 
-// Whether a quantity has a band, and lines whose sum money can hold.
+// Whether a quantity has a total, and lines whose sum money can hold.
 spec fn Tariff.can_quote(self, quantity: Int) -> Bool {
-  covers(@ladder.bands, quantity) and @ladder.subtotal(@charged_as(quantity)) <= Int.max_value()
+  @can_bill(quantity) and @ladder.subtotal(@charged_as(quantity)) <= Int.max_value()
 }
 
 // Whether an error gives a true reason to refuse a quote.
 spec fn Tariff.is_wrong_with_quote(self, error: QuantityError, quantity: Int) -> Bool {
   if error is not :too_large { return @ladder.is_outside(error, quantity) }
-  covers(@ladder.bands, quantity) and @ladder.subtotal(@charged_as(quantity)) > Int.max_value()
+  covers(@ladder.bands, quantity)
+    and max(@billed(quantity), @ladder.subtotal(@charged_as(quantity))) > Int.max_value()
 }
 
 // Whether an error says truly why a quantity has no band.
@@ -322,11 +339,8 @@ spec fn Tariff.change_after(self, quantity: Int) -> CliffKind? {
   if not (covers(@ladder.bands, quantity) and covers(@ladder.bands, quantity + 1)) { return none }
   if @billed(quantity + 1) < @billed(quantity) { return :fall }
   rate = @ladder.bands[@ladder.band_at(quantity + 1)].rate.units
-  if @billed(quantity + 1) > @ladder.rounding.rounded(@exact(quantity) + rate) {
-    :jump
-  } else {
-    none
-  }
+  explained = in_cash(@terms, @ladder.rounding.rounded(@exact(quantity) + rate))
+  if @billed(quantity + 1) > explained { :jump } else { none }
 }
 
 spec fn Tariff.is_cliff(self, kind: CliffKind, quantity: Int, before: Int, after: Int) -> Bool {

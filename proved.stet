@@ -88,7 +88,9 @@ pub proof fn a_bill_keeps_to_its_terms(bands: Schedule<Usd>, terms: Terms<Usd>, 
 
   claim terms.minimum <= total <= (terms.cap else total)
   claim if schedule.quote(quantity) returns quote {
-    quote.lines.sum(line => line.amount.units) + (quote.adjustment?.amount.units else 0)
+    quote.lines.sum(line => line.amount.units)
+        + (quote.adjustment?.amount.units else 0)
+        + quote.cash_rounding.units
       == total.units
   }
 }

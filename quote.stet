@@ -6,11 +6,13 @@ part of tiers
 // The lines are that quantity's, in band order. They end with its band, and start with the last
 // whole-quantity band that was reached, or else with the first band.
 //
-// The lines and the adjustment add up to the total.
-pub data Quote<Money> {
+// `cash_rounding` is what the cash step added, or took off if it's negative. The lines, the
+// adjustment and the cash rounding add up to the total.
+pub data Quote<Money: Addable> {
   charged_as: Int,
   lines: List<Line<Money>>,
   adjustment: Adjustment<Money>? = none,
+  cash_rounding: Money = 0,
   total: Money,
 }
 
@@ -38,7 +40,14 @@ fn Tariff.quote(self, quantity: Int) -> Quote<Int> fails QuantityError {
   }
 
   claim if succeeds {
-    result.lines.sum(line => line.amount) + (result.adjustment?.amount else 0) == result.total
+    result.lines.sum(line => line.amount)
+        + (result.adjustment?.amount else 0)
+        + result.cash_rounding
+      == result.total
+  }
+
+  claim if succeeds {
+    result.cash_rounding == result.total - limited(@terms, @ladder.subtotal(charged), 1)
   }
 
   claim if succeeds {
@@ -83,7 +92,7 @@ fn Tariff.quote(self, quantity: Int) -> Quote<Int> fails QuantityError {
   last = @ladder.band_of(charged_as)
   exact = @ladder.ticks_for(last, charged_as)
 
-  // An overall cap can give a total even where the lines are too large to show.
+  // An overall cap or a cash step can give a total even where the lines are too large to show.
   subtotal = Coins.of(@ladder.rounding.round(exact)) else fail :too_large
 
   // Every running total gets the same bias. If each were rounded half to even for itself, a line of
@@ -94,12 +103,15 @@ fn Tariff.quote(self, quantity: Int) -> Quote<Int> fails QuantityError {
     if is_charged(@ladder.bands, band, charged_as) { lines[band - lines[0].band].band == band }
   }
 
-  Quote { charged_as, lines, adjustment: adjustment_from(subtotal, total), total }
+  adjusted = Coins(apply_limits(@terms, subtotal))
+  adjustment = adjustment_from(subtotal, adjusted)
+  Quote { charged_as, lines, adjustment, cash_rounding: total - adjusted, total }
 }
 
-fn adjustment_from(subtotal: Coins, total: Coins) -> Adjustment<Int>? {
-  if total == subtotal { return none }
-  Adjustment { limit: if total > subtotal { :minimum } else { :cap }, amount: total - subtotal }
+fn adjustment_from(subtotal: Coins, adjusted: Coins) -> Adjustment<Int>? {
+  amount = adjusted - subtotal
+  if amount == 0 { return none }
+  Adjustment { limit: if amount > 0 { :minimum } else { :cap }, amount }
 }
 
 // Works back from a quantity's band, to the first band that's part of its total.

@@ -6,6 +6,9 @@
 // A total has to fit in a Decimal, which counts its coins in an Int.
 pub type Coins = Int where it >= 0
 
+// An amount that's somewhat larger can still be rounded down to a total, by a cash step.
+pub type ManyCoins = i128 where 0 <= it < 1 << 64
+
 // These two limits leave room in an i128 for the largest amount, and for rounding it.
 pub type Scale = Int where 1 <= it <= (1 << 32) * 1_000_000_000
 pub type Ticks = i128 where 0 <= it <= 0x7f00_0000_0000_0000_0000_0000_0000_0000
@@ -52,11 +55,11 @@ pub fn Rounding.bias(self, exact: Ticks) -> Int {
 }
 
 // Returns the largest exact amount that rounds to no more than this many coins.
-pub fn Rounding.most_within(self, coins: Coins) -> Ticks {
+pub fn Rounding.most_within(self, coins: ManyCoins) -> Ticks {
   claim @rounded(result) <= coins < @rounded(result + 1)
 
   // Only a half can round either way, so its bias is the one that decides.
-  whole = i128(coins) * @scale
+  whole = coins * @scale
   whole + @scale - 1 - @bias(whole + @scale / 2)
 }
 

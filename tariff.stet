@@ -21,7 +21,7 @@ fn Ladder.price_in(self, terms: Terms<Int>, at: Size, quantity: Int) -> i128 {
   proved require are_sound_terms(terms) and holds(@bands, at, quantity)
   claim result == @own_price(terms, quantity)
 
-  apply_limits(terms, @rounding.round(@ticks_for(at, quantity)))
+  price_for(terms, @rounding.round(@ticks_for(at, quantity)))
 }
 
 // Returns what a quantity in this band is charged as.

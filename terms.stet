@@ -1,14 +1,24 @@
 // The terms that a user puts on the whole order.
 part of tiers
 
-// A quantity's own price is the bands' rounded total, raised to `minimum` or lowered to `cap`.
+// A quantity's own price is the bands' rounded total, raised to `minimum` or lowered to `cap`. With
+// a `cash_step`, it's then rounded to the nearest multiple of that, and halfway goes up.
 //
 // With `best_price`, a quantity is charged as whichever one at or above it has the lowest own
 // price, or as the smallest of those that tie.
-pub data Terms<Money: Addable> { minimum: Money = 0, cap: Money? = none, best_price: Bool = false }
+pub data Terms<Money: Addable> {
+  minimum: Money = 0,
+  cap: Money? = none,
+  best_price: Bool = false,
+  cash_step: Money? = none,
+}
 
 // Why terms were refused.
-pub type TermsError = negative_overall_minimum | negative_overall_cap | overall_minimum_above_cap
+pub type TermsError =
+  | negative_overall_minimum
+  | negative_overall_cap
+  | overall_minimum_above_cap
+  | cash_step_not_positive
 
 TermsError is Shown {
   fn text(self) -> Text {
@@ -16,6 +26,7 @@ TermsError is Shown {
       :negative_overall_minimum => "the overall minimum can't be negative"
       :negative_overall_cap => "the overall cap can't be negative"
       :overall_minimum_above_cap => "the overall minimum can't be above the overall cap"
+      :cash_step_not_positive => "the cash step can't be zero or negative"
     }
   }
 }
@@ -26,9 +37,13 @@ fn fault_in_terms(terms: Terms<Int>) -> TermsError? {
   claim if result is some(error) { is_wrong_with_terms(error, terms) }
 
   if terms.minimum < 0 { return :negative_overall_minimum }
-  cap = try terms.cap
-  if cap < 0 { return :negative_overall_cap }
-  if terms.minimum > cap { :overall_minimum_above_cap } else { none }
+  if terms.cap is some(cap) {
+    if cap < 0 { return :negative_overall_cap }
+    if terms.minimum > cap { return :overall_minimum_above_cap }
+  }
+
+  step = try terms.cash_step
+  if step <= 0 { :cash_step_not_positive } else { none }
 }
 
 // Raises an amount to the overall minimum, or lowers it to the cap. `scale` of the amount's units
@@ -39,4 +54,22 @@ fn apply_limits(terms: Terms<Int>, amount: i128, scale: Scale = 1) -> i128 {
 
   raised = max(amount, i128(terms.minimum) * scale)
   if terms.cap is some(cap) { min(raised, i128(cap) * scale) } else { raised }
+}
+
+// Turns the bands' rounded total into an own price.
+fn price_for(terms: Terms<Int>, subtotal: Ticks) -> i128 {
+  proved require are_sound_terms(terms)
+  claim result == in_cash(terms, limited(terms, subtotal, 1))
+
+  amount = apply_limits(terms, subtotal)
+  step = terms.cash_step else return amount
+  (amount + step / 2) / step * step
+}
+
+// Returns the most coins that the cash step rounds to no more than `price`.
+fn most_before_step(terms: Terms<Int>, price: Coins) -> ManyCoins {
+  proved require are_sound_terms(terms)
+
+  step = terms.cash_step else return price
+  i128(price / step * step) + (step - 1) / 2
 }

@@ -6,7 +6,7 @@ must not panic
 
 part band, best_price, break_points, budget, cliffs, ladder, meaning, quote, tariff, terms
 
-import ./rounding { Coins, Rounding, Scale, Ticks, more_never_rounds_to_less, splits_at }
+import ./rounding { Coins, ManyCoins, Rounding, Scale, Ticks, more_never_rounds_to_less, splits_at }
 
 // The largest `per` that leaves room for every exact amount in 128 bits.
 pub const max_per = 1 << 32
@@ -44,7 +44,7 @@ pub fn Schedule.new(
   }
 
   claim if succeeds {
-    result.tariff.terms == Terms<Int> { minimum: 0, cap: none, best_price: false }
+    result.tariff.terms == Terms<Int> { minimum: 0, cap: none, best_price: false, cash_step: none }
   }
 
   scale = ticks_in_coin(Money.places, per)
@@ -63,6 +63,7 @@ pub fn Schedule.with_terms(take self, terms: Terms<Money>) -> Schedule<Money> fa
     minimum: terms.minimum.units,
     cap: terms.cap.map(cap => cap.units),
     best_price: terms.best_price,
+    cash_step: terms.cash_step.map(step => step.units),
   }
 
   if fault_in_terms(counted) is some(fault) { fail fault }
@@ -97,7 +98,8 @@ pub fn Schedule.total(self, quantity: Int) -> Money fails QuantityError {
   Money.units(@tariff.total(quantity))
 }
 
-// Returns the same total, with a line for each band that's part of it, and any adjustment.
+// Returns the same total, with a line for each band that's part of it, any adjustment, and the
+// cash rounding.
 pub fn Schedule.quote(self, quantity: Int) -> Quote<Money> fails QuantityError {
   spec charged = @tariff.charged_as(quantity)
 
@@ -120,8 +122,15 @@ pub fn Schedule.quote(self, quantity: Int) -> Quote<Money> fails QuantityError {
   }
 
   claim if succeeds {
-    result.lines.sum(line => line.amount.units) + (result.adjustment?.amount.units else 0)
+    result.lines.sum(line => line.amount.units)
+        + (result.adjustment?.amount.units else 0)
+        + result.cash_rounding.units
       == result.total.units
+  }
+
+  claim if succeeds {
+    result.cash_rounding.units
+      == result.total.units - limited(@tariff.terms, @tariff.ladder.subtotal(charged), 1)
   }
 
   claim if succeeds {
@@ -176,7 +185,13 @@ pub fn Schedule.quote(self, quantity: Int) -> Quote<Money> fails QuantityError {
     amount: Money.units(found.amount),
   })
 
-  Quote { charged_as: quote.charged_as, lines, adjustment, total: Money.units(quote.total) }
+  Quote {
+    charged_as: quote.charged_as,
+    lines,
+    adjustment,
+    cash_rounding: Money.units(quote.cash_rounding),
+    total: Money.units(quote.total),
+  }
 }
 
 // Returns how much the total changes when `added` units join `quantity`. That's negative if the

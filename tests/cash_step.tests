@@ -1,0 +1,121 @@
+import tiers { Adjustment, Band, BreakPoint, Cliff, Line, Quote, Schedule, Terms, TermsError }
+import ./price_lists { Usd, flyers }
+
+// The lines' amounts, the cash rounding and the total.
+fn bill(schedule: Schedule<Usd>, quantity: Int) -> (List<Usd>, Usd, Usd) {
+  quote = schedule.quote(quantity)
+  expect quote.total == schedule.total(quantity)
+  (quote.lines.map(line => line.amount), quote.cash_rounding, quote.total)
+}
+
+fn at_rate(rate: tiers.Rate, terms: Terms<Usd>, rounding: Round = :half_up) -> Schedule<Usd> {
+  Schedule<Usd>.new([Band { basis: :graduated, rate }], rounding: rounding).with_terms(terms)
+}
+
+test "a total goes to the nearest multiple of the step, and the quote shows the difference" {
+  schedule = flyers(Terms { cash_step: 0.05 })
+  expect schedule.quote(905) == Quote<Usd> {
+    charged_as: 905,
+    lines: [Line { band: 0, units: 100, amount: 25 }, Line { band: 1, units: 805, amount: 105.63 }],
+    adjustment: none,
+    cash_rounding: 0.02,
+    total: 130.65,
+  }
+
+  expect bill(schedule, 904) == ([25, 105.50], 0, 130.50)
+  expect bill(schedule, 1002) == ([100.12], -0.02, 100.10)
+}
+
+test "extra amounts and cliffs go by the stepped prices" {
+  schedule = flyers(Terms { cash_step: 0.05 })
+  expect schedule.extra(1002, 1) == 0.10
+  expect schedule.cliffs() == [
+    Cliff<Usd> { kind: :jump, quantity: 100, before: 25, after: 30.15 },
+    Cliff { kind: :fall, quantity: 999, before: 142.40, after: 100 },
+  ]
+}
+
+test "so do budgets and break points" {
+  schedule = flyers(Terms { cash_step: 1 })
+  expect schedule.total(41) == 10 and schedule.total(42) == 11
+  expect schedule.affordable(each(100, 100.99)) == :largest(1008)
+  expect schedule.affordable(99.99) == :largest(655)
+  expect schedule.break_points() == [BreakPoint<Usd> { first: 664, charged_as: 1000, total: 100 }]
+}
+
+test "so does best price, which doesn't move an order that the step makes a tie" {
+  schedule = flyers(Terms { cash_step: 1, best_price: true })
+  expect schedule.quote(663).charged_as == 663 and bill(schedule, 663) == ([25, 75.38], -0.38, 100)
+  expect schedule.quote(664).charged_as == 1000 and bill(schedule, 664) == ([100], 0, 100)
+  expect schedule.cliffs() == [Cliff<Usd> { kind: :jump, quantity: 100, before: 25, after: 30 }]
+}
+
+test "halfway goes up, whatever the schedule's rounding mode" {
+  schedule = at_rate(0.01, Terms { cash_step: 0.10 }, each(Round.all))
+  expect [4, 5, 25].map(quantity => schedule.total(quantity)) == [0, 0.10, 0.30]
+  expect schedule.cliffs().is_empty()
+  expect schedule.affordable(0) == :largest(4) and schedule.affordable(0.19) == :largest(14)
+  expect schedule.affordable(-0.01) == :nothing
+}
+
+test "the step rounds the rounded total, and not the exact one" {
+  expect bill(at_rate(0.045, Terms { cash_step: 0.10 }), 1) == ([0.05], 0.05, 0.10)
+}
+
+test "the step alone makes no jump, and can flatten one" {
+  plain = Schedule<Usd>.new([
+    Band { basis: :graduated, up_to: 10, rate: 0.01 },
+    Band { basis: :graduated, up_to: 20, rate: 0.01, flat: 0.01 },
+    Band { basis: :graduated, rate: 0.01, flat: 0.05 },
+  ])
+
+  expect plain.cliffs().map(cliff => (cliff.kind, cliff.quantity)) == [(:jump, 10), (:jump, 20)]
+  expect plain.with_terms(Terms { cash_step: 0.05 }).cliffs()
+    == [Cliff<Usd> { kind: :jump, quantity: 20, before: 0.20, after: 0.25 }]
+
+  // Here the total goes from 0.10 to 0.15, but the rate of 0.01 took it from 0.12 to 0.13.
+  smooth = Schedule<Usd>.new([
+    Band { basis: :graduated, up_to: 12, rate: 0.01 },
+    Band { basis: :graduated, rate: 0.01 },
+  ])
+
+  expect smooth.with_terms(Terms { cash_step: 0.05 }).cliffs().is_empty()
+}
+
+test "the adjustment is the one that there would be without a step" {
+  schedule = flyers(Terms { minimum: 25, cap: 120, cash_step: 1 })
+  expect bill(schedule, 99) == ([24.75], 0, 25) and bill(schedule, 821) == ([25, 95.13], 0, 120)
+  expect schedule.quote(99).adjustment == Adjustment<Usd> { limit: :minimum, amount: 0.25 }
+  expect schedule.quote(821).adjustment == Adjustment<Usd> { limit: :cap, amount: -0.13 }
+  expect schedule.quote(819).adjustment is none and schedule.quote(819).cash_rounding == 0.12
+}
+
+test "a step that's zero or negative is refused" {
+  expect flyers(Terms { cash_step: each(0, -0.05) }) fails :cash_step_not_positive
+  expect "{TermsError.cash_step_not_positive}" == "the cash step can't be zero or negative"
+}
+
+test "a step of one cent changes nothing, and nor does having none" {
+  terms = each(Terms<Usd> { cash_step: 0.01 }, Terms<Usd> {})
+  expect bill(flyers(terms), 905) == ([25, 105.63], 0, 130.63)
+}
+
+// The largest amount of money is 92,233,720,368,547,758.07.
+const most = Int.max_value()
+
+test "a total that the step rounds up to more than money can hold is refused" {
+  schedule = at_rate(0.01, Terms { cash_step: 0.10 })
+  expect schedule.total(most - 3) == Usd.units(most - 7)
+  expect schedule.total(most - 2) fails :too_large
+  expect schedule.quote(most - 2) fails :too_large
+  expect schedule.affordable(Usd.units(most)) == :largest(most - 3)
+}
+
+test "the step can round down to a total whose lines are too large to quote" {
+  schedule = at_rate(0.02, Terms { cash_step: 1 })
+  largest = most / 2 + 21
+  expect schedule.affordable(Usd.units(most)) == :largest(largest)
+  expect schedule.total(largest) == Usd.units(most - 7)
+  expect schedule.quote(largest) fails :too_large
+  expect schedule.total(largest + 1) fails :too_large
+}
