@@ -163,7 +163,32 @@ spec fn Ladder.exact(self, quantity: Int) -> Int {
 spec fn Ladder.subtotal(self, quantity: Int) -> Int { @rounding.rounded(@exact(quantity)) }
 
 spec fn are_sound_terms(terms: Terms<Int>) -> Bool {
-  0 <= terms.minimum <= (terms.cap else terms.minimum) and (terms.cash_step else 1) > 0
+  has_sound_limits(terms) and (terms.cash_step else 1) > 0 and not step_misses_limits(terms)
+}
+
+spec fn has_sound_limits(terms: Terms<Int>) -> Bool {
+  0 <= terms.minimum <= (terms.cap else terms.minimum)
+}
+
+// Whether the first multiple of the cash step that meets the overall minimum is above the cap.
+spec fn step_misses_limits(terms: Terms<Int>) -> Bool {
+  terms.cash_step is some(step)
+    and step > 0
+    and terms.cap is some(cap)
+    and multiple_above(terms.minimum, step) > cap
+}
+
+// The multiples of a step on either side of an amount that isn't negative. Each may equal it.
+spec fn multiple_below(amount: Int, step: Int) -> Int {
+  require step > 0
+
+  amount - amount % step
+}
+
+spec fn multiple_above(amount: Int, step: Int) -> Int {
+  require step > 0
+
+  if amount % step == 0 { amount } else { multiple_below(amount, step) + step }
 }
 
 // The user's terms, with their money counted in coins.
@@ -182,9 +207,8 @@ spec fn is_wrong_with_terms(error: TermsError, terms: Terms<Int>) -> Bool {
     :negative_overall_minimum => terms.minimum < 0
     :negative_overall_cap => terms.cap is some(cap) and cap < 0 <= terms.minimum
     :overall_minimum_above_cap => terms.cap is some(cap) and 0 <= cap < terms.minimum
-    :cash_step_not_positive => are_sound_terms(Terms { ..terms, cash_step: none })
-      and terms.cash_step is some(step)
-      and step <= 0
+    :cash_step_not_positive => has_sound_limits(terms) and (terms.cash_step else 1) <= 0
+    :cash_step_misses_limits => has_sound_limits(terms) and step_misses_limits(terms)
   }
 }
 
@@ -194,12 +218,16 @@ spec fn limited(terms: Terms<Int>, amount: Int, scale: Int) -> Int {
   if amount < terms.minimum * scale { terms.minimum * scale } else { amount }
 }
 
-// An amount of coins, rounded to the nearest multiple of any cash step. Halfway goes up.
+// An amount of coins, rounded to the nearest multiple of any cash step that's within the overall
+// minimum and cap. Halfway goes up.
 spec fn in_cash(terms: Terms<Int>, amount: Int) -> Int {
   step = terms.cash_step else return amount
   if step <= 0 { return amount }
-  below = amount - amount % step
-  if 2 * (amount - below) >= step { below + step } else { below }
+  below = multiple_below(amount, step)
+  above = multiple_above(amount, step)
+  nearest = if above - amount <= amount - below { above } else { below }
+  if terms.cap is some(cap) and nearest > cap { return multiple_below(cap, step) }
+  if nearest < terms.minimum { multiple_above(terms.minimum, step) } else { nearest }
 }
 
 // A quantity's own price: the bands' total, within the overall minimum and cap, and then in cash.

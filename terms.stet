@@ -2,7 +2,8 @@
 part of tiers
 
 // A quantity's own price is the bands' rounded total, raised to `minimum` or lowered to `cap`. With
-// a `cash_step`, it's then rounded to the nearest multiple of that, and halfway goes up.
+// a `cash_step`, it's then rounded to the nearest multiple of that within those limits, and halfway
+// goes up.
 //
 // With `best_price`, a quantity is charged as whichever one at or above it has the lowest own
 // price, or as the smallest of those that tie.
@@ -19,6 +20,7 @@ pub type TermsError =
   | negative_overall_cap
   | overall_minimum_above_cap
   | cash_step_not_positive
+  | cash_step_misses_limits
 
 TermsError is Shown {
   fn text(self) -> Text {
@@ -27,6 +29,7 @@ TermsError is Shown {
       :negative_overall_cap => "the overall cap can't be negative"
       :overall_minimum_above_cap => "the overall minimum can't be above the overall cap"
       :cash_step_not_positive => "the cash step can't be zero or negative"
+      :cash_step_misses_limits => "no multiple of the cash step is within the overall limits"
     }
   }
 }
@@ -43,7 +46,9 @@ fn fault_in_terms(terms: Terms<Int>) -> TermsError? {
   }
 
   step = try terms.cash_step
-  if step <= 0 { :cash_step_not_positive } else { none }
+  if step <= 0 { return :cash_step_not_positive }
+  cap = try terms.cap
+  if cap / step * step < terms.minimum { :cash_step_misses_limits } else { none }
 }
 
 // Raises an amount to the overall minimum, or lowers it to the cap. `scale` of the amount's units
@@ -63,10 +68,14 @@ fn price_for(terms: Terms<Int>, subtotal: Ticks) -> i128 {
 
   amount = apply_limits(terms, subtotal)
   step = terms.cash_step else return amount
-  (amount + step / 2) / step * step
+  nearest = (amount + step / 2) / step * step
+
+  // A limit that isn't a multiple of the step still holds.
+  if nearest < terms.minimum { return nearest + step }
+  if terms.cap is some(cap) and nearest > cap { nearest - step } else { nearest }
 }
 
-// Returns the most coins that the cash step rounds to no more than `price`.
+// Returns the most coins that the cash step rounds to no more than `price`, limits aside.
 fn most_before_step(terms: Terms<Int>, price: Coins) -> ManyCoins {
   proved require are_sound_terms(terms)
 

@@ -90,6 +90,50 @@ test "the adjustment is the one that there would be without a step" {
   expect schedule.quote(819).adjustment is none and schedule.quote(819).cash_rounding == 0.12
 }
 
+test "the step never takes a total past the overall cap" {
+  schedule = flyers(Terms { cap: 100.14, cash_step: 0.05 })
+  expect bill(schedule, 905) == ([25, 105.63], -0.04, 100.10)
+  expect schedule.quote(905).adjustment == Adjustment<Usd> { limit: :cap, amount: -30.49 }
+
+  // The bands charge 100.13, which is under the cap, but nearest to 100.15.
+  expect bill(schedule, 661) == ([25, 75.13], -0.03, 100.10)
+  expect schedule.affordable(100.10) == :unlimited and schedule.affordable(100.09) == :largest(1001)
+  expect schedule.break_points() == [BreakPoint<Usd> { first: 661, charged_as: 1000, total: 100 }]
+  expect flyers(Terms { cap: 100.04, cash_step: 0.05 }).break_points().is_empty()
+}
+
+test "nor below the overall minimum" {
+  schedule = flyers(Terms { minimum: 10.20, cash_step: 1 })
+  expect bill(schedule, 0) == ([10], 0.80, 11) and bill(schedule, 41) == ([10.25], 0.75, 11)
+  expect schedule.quote(0).adjustment == Adjustment<Usd> { limit: :minimum, amount: 0.20 }
+  expect schedule.affordable(10.99) == :nothing and schedule.affordable(11) == :largest(45)
+}
+
+test "a limit that isn't a multiple changes nothing where the nearest one is within it" {
+  schedule = flyers(Terms { minimum: 10.04, cap: 120.02, cash_step: 0.05 })
+  expect bill(schedule, 0) == ([10], 0.01, 10.05)
+  expect bill(schedule, 905) == ([25, 105.63], -0.02, 120)
+}
+
+test "keeping a total above the minimum makes no jump" {
+  // Both totals are 32.00, though the rate only explains 31.23, which is nearest to 31.
+  cliffs = flyers(Terms { minimum: 31.10, cash_step: 1 }).cliffs()
+  expect cliffs.map(cliff => cliff.quantity) == [999]
+}
+
+test "terms are refused if no multiple of the step is within their limits" {
+  expect flyers(Terms {
+    minimum: 10.01,
+    cap: 10.04,
+    cash_step: 0.05,
+  }) fails :cash_step_misses_limits
+
+  expect flyers(Terms { minimum: 10.01, cap: 10.05, cash_step: 0.05 }).total(0) == 10.05
+  expect flyers(Terms { minimum: 10, cap: 10.04, cash_step: 0.05 }).total(905) == 10
+  expect "{TermsError.cash_step_misses_limits}"
+    == "no multiple of the cash step is within the overall limits"
+}
+
 test "a step that's zero or negative is refused" {
   expect flyers(Terms { cash_step: each(0, -0.05) }) fails :cash_step_not_positive
   expect "{TermsError.cash_step_not_positive}" == "the cash step can't be zero or negative"
