@@ -5,7 +5,7 @@ part of tiers
 pub data BreakPoint<Money> { first: Int, charged_as: Int, total: Money }
 
 fn Ladder.break_points(self, terms: Terms<Int>) -> List<BreakPoint<Int>> {
-  proved require are_sound_terms(terms)
+  proved require @can_take(terms)
   claim every point in result {
     @is_break_point(terms, point.first, point.charged_as, point.total)
   }

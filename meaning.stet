@@ -209,6 +209,7 @@ spec fn is_wrong_with_terms(error: TermsError, terms: Terms<Int>) -> Bool {
     :overall_minimum_above_cap => terms.cap is some(cap) and 0 <= cap < terms.minimum
     :cash_step_not_positive => has_sound_limits(terms) and (terms.cash_step else 1) <= 0
     :cash_step_misses_limits => has_sound_limits(terms) and step_misses_limits(terms)
+    :cash_total_too_large => false
   }
 }
 
@@ -235,6 +236,20 @@ spec fn Ladder.own_price(self, terms: Terms<Int>, quantity: Int) -> Int {
   opaque
 
   in_cash(terms, limited(terms, @subtotal(quantity), 1))
+}
+
+// Whether terms are sound, and money can hold the own prices on both sides of each boundary.
+spec fn Ladder.can_take(self, terms: Terms<Int>) -> Bool {
+  are_sound_terms(terms) and every at in 1..@bands.size {
+    @own_price(terms, end_of(@bands[at - 1])) <= Int.max_value()
+      and @own_price(terms, start_of(@bands, at)) <= Int.max_value()
+  }
+}
+
+// Whether an error names the first thing that's wrong with some terms on these bands.
+spec fn Ladder.is_wrong_with(self, error: TermsError, terms: Terms<Int>) -> Bool {
+  if error is not :cash_total_too_large { return is_wrong_with_terms(error, terms) }
+  are_sound_terms(terms) and terms.cash_step is not none and not @can_take(terms)
 }
 
 spec fn Ladder.end(self) -> Int { end_of(@bands[@bands.size - 1]) }

@@ -4,16 +4,32 @@ part of tiers
 // With best price, `later_deals` has the best deal past the end of each band but the last, so that
 // a total needs no loop. Without it, that's empty.
 type Tariff { ladder: Ladder, terms: Terms<Int>, later_deals: List<Deal> }
-  claim are_sound_terms(@terms)
+  claim @ladder.can_take(@terms)
   claim @later_deals.size == if @terms.best_price { @ladder.bands.size - 1 } else { 0 }
   claim every at, deal in @later_deals { @ladder.is_best_after(@terms, at, deal) }
 
 fn Tariff.new(take ladder: Ladder, terms: Terms<Int>) -> Tariff {
-  proved require are_sound_terms(terms)
+  proved require ladder.can_take(terms)
   claim result.ladder == old ladder and result.terms == terms
 
   later_deals = if terms.best_price { ladder.later_deals(terms) } else { List<Deal>() }
   Tariff { ladder, terms, later_deals }
+}
+
+// Whether money can hold the own prices on both sides of every boundary, as a cliff needs. It holds
+// the bands' totals there, so only a cash step can make one too large.
+fn Ladder.has_room_for(self, terms: Terms<Int>) -> Bool {
+  proved require are_sound_terms(terms)
+  claim result == @can_take(terms)
+
+  if terms.cash_step is none { return true }
+  for at in 1..@bands.size {
+    boundary = @bands[at - 1].last()
+    if @price_in(terms, at - 1, boundary) > Int.max_value() { return false }
+    if @price_in(terms, at, boundary + 1) > Int.max_value() { return false }
+  }
+
+  true
 }
 
 // Returns the own price of a quantity in this band, which may be too many coins for an Int.

@@ -21,6 +21,7 @@ pub type TermsError =
   | overall_minimum_above_cap
   | cash_step_not_positive
   | cash_step_misses_limits
+  | cash_total_too_large
 
 TermsError is Shown {
   fn text(self) -> Text {
@@ -30,6 +31,7 @@ TermsError is Shown {
       :overall_minimum_above_cap => "the overall minimum can't be above the overall cap"
       :cash_step_not_positive => "the cash step can't be zero or negative"
       :cash_step_misses_limits => "no multiple of the cash step is within the overall limits"
+      :cash_total_too_large => "the cash step makes a boundary's total too large for the money type"
     }
   }
 }

@@ -54,8 +54,11 @@ pub fn Schedule.new(
 
 // Returns the same bands with these terms on the whole order, in place of any earlier terms.
 pub fn Schedule.with_terms(take self, terms: Terms<Money>) -> Schedule<Money> fails TermsError {
-  claim succeeds == are_sound_terms(terms_as_coins(terms))
-  claim if fails error { is_wrong_with_terms(error, terms_as_coins(terms)) }
+  claim succeeds == (old self).tariff.ladder.can_take(terms_as_coins(terms))
+  claim if fails error {
+    (old self).tariff.ladder.is_wrong_with(error, terms_as_coins(terms))
+  }
+
   claim if succeeds { result.tariff.terms == terms_as_coins(terms) }
   claim if succeeds { result.tariff.ladder == (old self).tariff.ladder }
 
@@ -67,6 +70,7 @@ pub fn Schedule.with_terms(take self, terms: Terms<Money>) -> Schedule<Money> fa
   }
 
   if fault_in_terms(counted) is some(fault) { fail fault }
+  if not @tariff.ladder.has_room_for(counted) { fail :cash_total_too_large }
   Schedule { tariff: Tariff.new(@tariff.ladder, counted) }
 }
 

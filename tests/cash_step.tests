@@ -155,6 +155,21 @@ test "a total that the step rounds up to more than money can hold is refused" {
   expect schedule.affordable(Usd.units(most)) == :largest(most - 3)
 }
 
+test "so are terms that would give a cliff such a total" {
+  dear = Band<Usd> { basis: :whole_quantity, flat: Usd.units(most) }
+  free = Band<Usd> { basis: :whole_quantity }
+  (low, high) = each((dear, free), (free, dear))
+  plain = Schedule<Usd>.new([Band { ..low, up_to: 1 }, high])
+  expect plain.with_terms(Terms { cash_step: 0.10 }) fails :cash_total_too_large
+  expect "{TermsError.cash_total_too_large}"
+    == "the cash step makes a boundary's total too large for the money type"
+
+  // These round the same total down.
+  terms = each(Terms<Usd> { cash_step: 1 }, Terms<Usd> { cash_step: 0.10, cap: Usd.units(most) })
+  expect plain.with_terms(terms).cliffs().map(cliff => max(cliff.before, cliff.after))
+    == [Usd.units(most - 7)]
+}
+
 test "the step can round down to a total whose lines are too large to quote" {
   schedule = at_rate(0.02, Terms { cash_step: 1 })
   largest = most / 2 + 21
