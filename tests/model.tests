@@ -75,9 +75,29 @@ fn Model.exact_total(self, quantity: Int) -> Integer {
 
 fn Model.bands_total(self, quantity: Int) -> Money? { @round(@exact_total(quantity)) }
 
-fn Model.own_price(self, quantity: Int) -> Money? {
-  rounded = @bands_total(quantity) else return @terms.cap
-  if @terms.cap is some(cap) and rounded > cap { cap } else { max(rounded, @terms.minimum) }
+fn Model.own_price(self, quantity: Int) -> Money? { @price(@exact_total(quantity)) }
+
+// Rounds an exact amount, and applies the overall limits and then any cash step.
+fn Model.price(self, exact: Integer) -> Money? {
+  rounded = exact.div_rounded(@coin(), @rounding) else panic("a coin isn't 0")
+  limited = @limited(rounded.mul(@coin()))
+  step = @terms.cash_step else return @round(limited)
+
+  // The nearest multiple, or if that's outside the limits, the one on the amount's other side.
+  modes: List<Round> = [:half_up, :down, :up]
+  for mode in modes {
+    steps = limited.div_rounded(@exact(step), mode) else panic("a step isn't 0")
+    multiple = steps.mul(@exact(step))
+    if @limited(multiple).compare(multiple) == 0 { return @round(multiple) }
+  }
+
+  panic("some multiple is within the limits")
+}
+
+fn Model.has_no_cash_total(self) -> Bool {
+  step = @terms.cash_step else return false
+  cap = @terms.cap else return false
+  i128(@terms.minimum.units.ceil_div(step.units)) * step.units > cap.units
 }
 
 // A schedule with no end has too many quantities to try, so there this tries each band's first.
@@ -129,7 +149,10 @@ fn Model.adjustment(self, bands_total: Money) -> Adjustment<Money>? {
 }
 
 fn Model.exact_after_terms(self, quantity: Int) -> Integer {
-  exact = @exact_total(@charged_as(quantity))
+  @limited(@exact_total(@charged_as(quantity)))
+}
+
+fn Model.limited(self, exact: Integer) -> Integer {
   if exact.compare(@exact(@terms.minimum)) < 0 { return @exact(@terms.minimum) }
   if @terms.cap is some(cap) and exact.compare(@exact(cap)) > 0 { @exact(cap) } else { exact }
 }
@@ -140,7 +163,7 @@ fn Model.cliff_after(self, quantity: Int) -> Cliff<Money>? {
   if after < before { return Cliff { kind: :fall, quantity, before, after } }
 
   line = @charges(quantity + 1).last() else panic("every quantity has a line")
-  smooth = try @round(@exact_after_terms(quantity).add(@at_rate(@bands[line.band], 1)))
+  smooth = try @price(@exact_after_terms(quantity).add(@at_rate(@bands[line.band], 1)))
   if after > smooth { Cliff { kind: :jump, quantity, before, after } } else { none }
 }
 
@@ -167,6 +190,7 @@ fn expect_same_quote<Money: Decimal>(
   expect quote.charged_as == charged_as
   expect quote.total == total and quote.adjustment == model.adjustment(bands_total)
   expect quote.lines.sum(line => line.amount) == bands_total
+  expect quote.cash_rounding == total - (bands_total + (quote.adjustment?.amount else 0))
   expect quote.lines.map(line => (line.band, line.units, line.limit))
     == charges.map(charge => (charge.band, charge.units, charge.limit))
 
@@ -247,6 +271,11 @@ test "a small schedule agrees with the model at every quantity and budget" (
 type Several = Int where 0 <= it <= 40
 data SmallTerms { minimum: Several, above_minimum: Several? }
 
+fn SmallTerms.terms(self, best_price: Bool) -> Terms<Usd> {
+  cap = @above_minimum.map(above => Usd.units(@minimum + above))
+  Terms { minimum: Usd.units(@minimum), cap, best_price }
+}
+
 test "so does a small schedule with terms" (
   first: SmallBand,
   rest: List<SmallBand>,
@@ -254,14 +283,33 @@ test "so does a small schedule with terms" (
   rounding: Round,
   small: SmallTerms,
 ) {
-  terms = Terms<Usd> {
-    minimum: Usd.units(small.minimum),
-    cap: small.above_minimum.map(above => Usd.units(small.minimum + above)),
-    best_price: each(true, false),
+  plain = small_model<Usd>([first] + rest.first_items(5), per, rounding)
+  expect_same_everywhere(Model { ..plain, terms: small.terms(each(true, false)) })
+}
+
+type SmallStep = Int where 1 <= it <= 12
+
+test "so does one with a cash step, which makes no cliff of its own" (
+  first: SmallBand,
+  rest: List<SmallBand>,
+  per: SmallPer,
+  rounding: Round,
+  small: SmallTerms,
+  step: SmallStep,
+) {
+  plain = small_model<Usd>([first] + rest.first_items(5), per, rounding)
+  terms = small.terms(each(true, false))
+  model = Model { ..plain, terms: Terms { ..terms, cash_step: Usd.units(step) } }
+  if model.has_no_cash_total() {
+    expect model.schedule() fails :cash_step_misses_limits
+    return
   }
 
-  plain = small_model<Usd>([first] + rest.first_items(5), per, rounding)
-  expect_same_everywhere(Model { ..plain, terms })
+  expect_same_everywhere(model)
+  without_step = Model { ..plain, terms }.schedule().cliffs()
+  for cliff in model.schedule().cliffs() {
+    expect without_step.any(other => (other.kind, other.quantity) == (cliff.kind, cliff.quantity))
+  }
 }
 
 fn expect_same_everywhere<Money: Decimal>(model: Model<Money>) {
@@ -334,12 +382,40 @@ test "so do huge numbers with terms" (large: LargeCase, minimum: Natural, cap: N
   expect_same_or_refused<Usd>(large, terms)
 }
 
+type Positive = Int where it >= 1
+
+test "so do huge numbers with a cash step" (
+  large: LargeCase,
+  minimum: Natural,
+  cap: Natural?,
+  step: Positive,
+) {
+  terms = Terms<Usd> {
+    minimum: Usd.units(minimum),
+    cap: cap.map(n => Usd.units(max(n, minimum))),
+    best_price: each(true, false),
+    cash_step: Usd.units(step),
+  }
+
+  expect_same_or_refused<Usd>(large, terms)
+}
+
 fn expect_same_or_refused<Money: Decimal>(large: LargeCase, terms: Terms<Money> = Terms {}) {
   LargeCase { low, high, boundary, per, rounding, quantity, coins } = large
   bands = [low.band<Money>(boundary), high.band<Money>(none)]
   model = Model<Money> { bands, per, rounding, terms }
   if model.bands_total(boundary) is none or model.bands_total(boundary + 1) is none {
     expect model.schedule() fails :total_too_large(_)
+    return
+  }
+
+  if model.has_no_cash_total() {
+    expect model.schedule() fails :cash_step_misses_limits
+    return
+  }
+
+  if model.own_price(boundary) is none or model.own_price(boundary + 1) is none {
+    expect model.schedule() fails :cash_total_too_large
     return
   }
 
@@ -424,5 +500,23 @@ test "best price is as fast on a hundred thousand bands" {
   // This would run out of time if one of these calls searched the later bands.
   for quantity in 0..count {
     expect schedule.total(quantity) == 0.01 and schedule.quote(quantity).charged_as == count - 1
+  }
+}
+
+test "so is a cash step" {
+  // The same falling prices, of which the last 149 all come to 1.00.
+  count = 100_000
+  bands = List.filled_by(count, at => Band<Usd> {
+    basis: :whole_quantity,
+    up_to: at,
+    flat: Usd.units(count - at),
+  })
+
+  schedule = Schedule<Usd>.new(bands).with_terms(Terms { minimum: 1, cash_step: 1 })
+  expect schedule.break_points()
+    == [BreakPoint<Usd> { first: 0, charged_as: count - 149, total: 1 }]
+  expect schedule.affordable(1) == :largest(count - 1) and schedule.cliffs().size == 999
+  for quantity in 0..count {
+    expect schedule.total(quantity) == Usd.units(max((count - quantity + 50) / 100, 1) * 100)
   }
 }
