@@ -22,14 +22,16 @@ fn Ladder.has_room_for(self, terms: Terms<Int>) -> Bool {
   proved require are_sound_terms(terms)
   claim result == @can_take(terms)
 
-  if terms.cash_step is none { return true }
+  if terms.cash_step is none or @bands.size == 1 { return true }
+
+  // A larger amount never has a lower price, so only the largest has to be rounded.
+  var largest: Ticks = 0
   for at in 1..@bands.size {
     boundary = @bands[at - 1].last()
-    if @price_in(terms, at - 1, boundary) > Int.max_value() { return false }
-    if @price_in(terms, at, boundary + 1) > Int.max_value() { return false }
+    largest = max(largest, max(@ticks_for(at - 1, boundary), @ticks_for(at, boundary + 1)))
   }
 
-  true
+  price_for(terms, @rounding.round(largest)) <= Int.max_value()
 }
 
 // Returns the own price of a quantity in this band, which may be too many coins for an Int.
