@@ -44,7 +44,7 @@ proof fn price_never_falls(ladder: Ladder, terms: Terms<Int>, at: Int, low: Int,
 
   prove ladder.band_at(low) == at and ladder.band_at(high) == at
 
-  more_never_rounds_to_less(ladder.rounding, ladder.exact(low), ladder.exact(high))
+  larger_has_higher_price(ladder, terms, ladder.exact(low), ladder.exact(high))
 }
 
 // So an order is either left as it is, or moved to the best deal past the end of its band.

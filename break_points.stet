@@ -53,6 +53,7 @@ fn Ladder.break_points(self, terms: Terms<Int>) -> List<BreakPoint<Int>> {
       cheapest_in_band(self, terms, at, quantity)
     }
 
+    proof price_is_in_range(self, terms, deal.quantity)
     if @first_dearer(terms, at, Int(deal.price)) is some(first) {
       proof cheapest_in_band(self, terms, at, first)
       proof starts_a_stretch(self, terms, first)
@@ -78,7 +79,8 @@ spec fn Ladder.is_latest(self, terms: Terms<Int>, last: BreakPoint<Int>?, start:
 
 // Returns the first quantity in a band whose own price is more than another own price.
 fn Ladder.first_dearer(self, terms: Terms<Int>, at: Size, price: Coins) -> Int? {
-  proved require are_sound_terms(terms) and at < @bands.size and price >= terms.minimum
+  proved require are_sound_terms(terms) and at < @bands.size
+  proved require price >= in_cash(terms, terms.minimum)
   claim if result is some(first) { holds(@bands, at, first) }
   claim every quantity: Int {
     if holds(@bands, at, quantity) {
@@ -98,6 +100,7 @@ fn Ladder.first_dearer(self, terms: Terms<Int>, at: Size, price: Coins) -> Int? 
 
   // So `price` is below any cap, and an own price is above it just when the bands' total is above
   // `coins`.
+  proof price_is_in_range(self, terms, end_of(@bands[at]))
   coins = most_before_step(terms, price)
   most = @rounding.most_within(coins)
   prove every quantity: Int {
@@ -107,6 +110,7 @@ fn Ladder.first_dearer(self, terms: Terms<Int>, at: Size, price: Coins) -> Int? 
     }
   } by {
     splits_at(@rounding, coins, most, @exact(quantity))
+    splits_in_cash(terms, price, @subtotal(quantity))
   }
 
   largest = @largest_in(at, most) else return @first_in(at)

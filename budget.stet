@@ -11,6 +11,10 @@ pub type Affordable = nothing | largest(Int) | unlimited
 fn Tariff.affordable(self, budget: Int) -> Affordable {
   claim @is_best_for(budget, result)
 
+  prove every quantity: Int { @billed(quantity) >= in_cash(@terms, @terms.minimum) } by {
+    price_is_in_range(@ladder, @terms, @charged_as(quantity))
+  }
+
   if budget < price_for(@terms, @terms.minimum) { return :nothing }
 
   // Best price changes nothing here, since it only moves an order to a larger one at the same
@@ -19,6 +23,16 @@ fn Tariff.affordable(self, budget: Int) -> Affordable {
   most = most_before_step(@terms, budget)
   last = @ladder.bands[@ladder.bands.size - 1]
   reaches_cap = @terms.cap is some(cap) and budget >= price_for(@terms, cap)
+  prove every quantity: Int {
+    if covers(@ladder.bands, quantity) {
+      (@ladder.own_price(@terms, quantity) <= budget)
+        == (reaches_cap or @ladder.subtotal(quantity) <= most)
+    }
+  } by {
+    price_is_in_range(@ladder, @terms, quantity)
+    if not reaches_cap { splits_in_cash(@terms, budget, @ladder.subtotal(quantity)) }
+  }
+
   largest = if reaches_cap { last.last() } else { @ladder.largest_for(most) else return :nothing }
   if last.up_to is none and largest == Int.max_value() { :unlimited } else { :largest(largest) }
 }

@@ -83,6 +83,8 @@ fn Tariff.cliff_before(self, band: Size) -> Cliff<Int>? {
 
   // Nor is what the cash step alone adds.
   explained = price_for(@terms, at_plain_rate)
+  proof cash_keeps_to_limits(@terms, at_plain_rate)
+  prove (after > explained) == (after > in_cash(@terms, at_plain_rate))
   if after > explained { Cliff { kind: :jump, quantity, before, after } } else { none }
 }
 
@@ -108,6 +110,11 @@ proof fn only_at_boundaries(tariff: Tariff, quantity: Int) {
     next = limited(tariff.terms, ladder.exact(quantity + 1), ladder.rounding.scale)
     prove ladder.exact(quantity) <= ladder.exact(quantity + 1) <= ladder.exact(quantity) + rate
     more_never_rounds_to_less(ladder.rounding, next, exact + rate)
+    more_is_never_less_in_cash(
+      tariff.terms,
+      ladder.rounding.rounded(next),
+      ladder.rounding.rounded(exact + rate),
+    )
   }
 }
 
@@ -127,6 +134,14 @@ proof fn limits_round_alike(ladder: Ladder, terms: Terms<Int>, quantity: Int, ra
 
   require are_sound_terms(terms) and covers(ladder.bands, quantity) and rate >= 0
 
-  claim ladder.own_price(terms, quantity) == ladder.rounding.rounded(exact)
-  claim ladder.own_price(terms, quantity) <= ladder.rounding.rounded(exact + rate)
+  claim ladder.own_price(terms, quantity) == in_cash(terms, ladder.rounding.rounded(exact))
+  claim ladder.own_price(terms, quantity) <= in_cash(terms, ladder.rounding.rounded(exact + rate))
+
+  prove limited(terms, ladder.subtotal(quantity), 1) == ladder.rounding.rounded(exact)
+  more_never_rounds_to_less(ladder.rounding, exact, exact + rate)
+  more_is_never_less_in_cash(
+    terms,
+    ladder.rounding.rounded(exact),
+    ladder.rounding.rounded(exact + rate),
+  )
 }

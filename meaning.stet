@@ -222,6 +222,14 @@ spec fn limited(terms: Terms<Int>, amount: Int, scale: Int) -> Int {
 // An amount of coins, rounded to the nearest multiple of any cash step that's within the overall
 // minimum and cap. Halfway goes up.
 spec fn in_cash(terms: Terms<Int>, amount: Int) -> Int {
+  opaque
+
+  claim if are_sound_terms(terms) and amount >= 0 and terms.cash_step is not none {
+    result >= terms.minimum and result <= (terms.cap else result)
+  }
+
+  claim if terms.cash_step is none { result == amount }
+
   step = terms.cash_step else return amount
   if step <= 0 { return amount }
   below = multiple_below(amount, step)
@@ -240,10 +248,13 @@ spec fn Ladder.own_price(self, terms: Terms<Int>, quantity: Int) -> Int {
 
 // Whether terms are sound, and money can hold the own prices on both sides of each boundary.
 spec fn Ladder.can_take(self, terms: Terms<Int>) -> Bool {
-  are_sound_terms(terms) and every at in 1..@bands.size {
-    @own_price(terms, end_of(@bands[at - 1])) <= Int.max_value()
-      and @own_price(terms, start_of(@bands, at)) <= Int.max_value()
-  }
+  are_sound_terms(terms) and every at in 1..@bands.size { @prices_fit(terms, at) }
+}
+
+// The same for the boundary before this band.
+spec fn Ladder.prices_fit(self, terms: Terms<Int>, at: Int) -> Bool {
+  @own_price(terms, start_of(@bands, at) - 1) <= Int.max_value()
+    and @own_price(terms, start_of(@bands, at)) <= Int.max_value()
 }
 
 // Whether an error names the first thing that's wrong with some terms on these bands.

@@ -22,13 +22,25 @@ fn Ladder.has_room_for(self, terms: Terms<Int>) -> Bool {
   proved require are_sound_terms(terms)
   claim result == @can_take(terms)
 
+  prove every at in 1..@bands.size {
+    @band_at(end_of(@bands[at - 1])) == at - 1 and @band_at(start_of(@bands, at)) == at
+  }
+
   if terms.cash_step is none or @bands.size == 1 { return true }
 
   // A larger amount never has a lower price, so only the largest has to be rounded.
   var largest: Ticks = 0
   for at in 1..@bands.size {
+    invariant at > 1 or largest == 0
+    invariant (at == 1 or @price_at(terms, largest) <= Int.max_value())
+      == every done in 1..at { @prices_fit(terms, done) }
+
     boundary = @bands[at - 1].last()
-    largest = max(largest, max(@ticks_for(at - 1, boundary), @ticks_for(at, boundary + 1)))
+    dearer = max(@ticks_for(at - 1, boundary), @ticks_for(at, boundary + 1))
+    proof larger_has_higher_price(self, terms, @exact(boundary), @exact(boundary + 1))
+    proof larger_has_higher_price(self, terms, largest, dearer)
+    prove @prices_fit(terms, at) == (@price_at(terms, dearer) <= Int.max_value())
+    largest = max(largest, dearer)
   }
 
   price_for(terms, @rounding.round(largest)) <= Int.max_value()
@@ -69,4 +81,38 @@ fn Tariff.extra(self, quantity: Int, added: Int) -> Int fails QuantityError {
 
   before = @total(quantity)
   @total(quantity.checked_add(added) else fail :too_large) - before
+}
+
+// The lowest price that there can be is the overall minimum's, and the highest is the cap's.
+proof fn price_is_in_range(ladder: Ladder, terms: Terms<Int>, quantity: Int) {
+  spec adjusted = limited(terms, ladder.subtotal(quantity), 1)
+
+  require are_sound_terms(terms)
+
+  claim ladder.own_price(terms, quantity) >= in_cash(terms, terms.minimum)
+  claim if terms.cap is some(cap) { ladder.own_price(terms, quantity) <= in_cash(terms, cap) }
+
+  more_is_never_less_in_cash(terms, terms.minimum, adjusted)
+  if terms.cap is some(cap) { more_is_never_less_in_cash(terms, adjusted, cap) }
+}
+
+// The own price that an exact total comes to.
+spec fn Ladder.price_at(self, terms: Terms<Int>, exact: Int) -> Int {
+  in_cash(terms, limited(terms, @rounding.rounded(exact), 1))
+}
+
+proof fn larger_has_higher_price(ladder: Ladder, terms: Terms<Int>, one: Int, other: Int) {
+  spec low = min(one, other)
+  spec high = max(one, other)
+
+  require are_sound_terms(terms) and low >= 0
+
+  claim ladder.price_at(terms, low) <= ladder.price_at(terms, high)
+
+  more_never_rounds_to_less(ladder.rounding, low, high)
+  more_is_never_less_in_cash(
+    terms,
+    limited(terms, ladder.rounding.rounded(low), 1),
+    limited(terms, ladder.rounding.rounded(high), 1),
+  )
 }

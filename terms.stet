@@ -80,7 +80,36 @@ fn price_for(terms: Terms<Int>, subtotal: Ticks) -> i128 {
 // Returns the most coins that the cash step rounds to no more than `price`, limits aside.
 fn most_before_step(terms: Terms<Int>, price: Coins) -> ManyCoins {
   proved require are_sound_terms(terms)
+  claim result == last_before_step(terms, price)
 
   step = terms.cash_step else return price
   i128(price / step * step) + (step - 1) / 2
+}
+
+spec fn last_before_step(terms: Terms<Int>, price: Int) -> Int {
+  opaque
+
+  step = terms.cash_step else return price
+  if step <= 0 { price } else { multiple_below(price, step) + (step - 1) / 2 }
+}
+
+proof fn more_is_never_less_in_cash(terms: Terms<Int>, low: Int, high: Int) {
+  require are_sound_terms(terms) and 0 <= low <= high
+  claim in_cash(terms, low) <= in_cash(terms, high)
+}
+
+// Between the lowest price and the highest, `most_before_step` divides the bands' totals whose
+// price is within `price` from those whose price isn't.
+proof fn splits_in_cash(terms: Terms<Int>, price: Int, subtotal: Int) {
+  require are_sound_terms(terms) and subtotal >= 0 and price >= in_cash(terms, terms.minimum)
+  require if terms.cap is some(cap) { price < in_cash(terms, cap) }
+  claim (in_cash(terms, limited(terms, subtotal, 1)) <= price)
+    == (subtotal <= last_before_step(terms, price))
+}
+
+proof fn cash_keeps_to_limits(terms: Terms<Int>, amount: Int) {
+  require are_sound_terms(terms) and amount >= 0
+  claim if terms.cash_step is not none {
+    in_cash(terms, limited(terms, amount, 1)) == in_cash(terms, amount)
+  }
 }
