@@ -145,3 +145,44 @@ proof fn limits_round_alike(ladder: Ladder, terms: Terms<Int>, quantity: Int, ra
     ladder.rounding.rounded(exact + rate),
   )
 }
+
+// The step keeps amounts in order, so totals that differ with it differ the same way without it.
+proof fn step_makes_no_cliff(stepped: Tariff, plain: Tariff, quantity: Int) {
+  spec ladder = stepped.ladder
+  spec terms = stepped.terms
+
+  require plain.is_stepless(stepped) and stepped.change_after(quantity) is not none
+
+  claim plain.change_after(quantity) == stepped.change_after(quantity)
+
+  rate = ladder.bands[ladder.band_at(quantity + 1)].rate.units
+  before = plain.billed(quantity)
+  after = plain.billed(quantity + 1)
+  explained = ladder.rounding.rounded(plain.exact(quantity) + rate)
+  best_price_steps_alike(stepped, plain, quantity)
+  best_price_steps_alike(stepped, plain, quantity + 1)
+  one_more_unit(stepped, quantity)
+  one_more_unit(plain, quantity)
+  limits_round_alike(ladder, terms, stepped.charged_as(quantity), rate)
+  more_is_never_less_in_cash(terms, min(before, after), max(before, after))
+  more_is_never_less_in_cash(terms, min(after, explained), max(after, explained))
+}
+
+// It makes no difference to a total if the step is applied after best price.
+proof fn best_price_steps_alike(stepped: Tariff, plain: Tariff, quantity: Int) {
+  spec ladder = stepped.ladder
+
+  require plain.is_stepless(stepped) and covers(ladder.bands, quantity)
+
+  claim stepped.billed(quantity) == in_cash(stepped.terms, plain.billed(quantity))
+
+  if stepped.terms.best_price {
+    none_is_cheaper(ladder, stepped.terms, quantity, plain.charged_as(quantity))
+    none_is_cheaper(ladder, plain.terms, quantity, stepped.charged_as(quantity))
+    more_is_never_less_in_cash(
+      stepped.terms,
+      plain.billed(quantity),
+      ladder.own_price(plain.terms, stepped.charged_as(quantity)),
+    )
+  }
+}

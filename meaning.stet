@@ -397,6 +397,11 @@ spec fn Tariff.change_after(self, quantity: Int) -> CliffKind? {
   if @billed(quantity + 1) > explained { :jump } else { none }
 }
 
+// Whether this is the other tariff, without any cash step.
+spec fn Tariff.is_stepless(self, other: Tariff) -> Bool {
+  @ladder == other.ladder and @terms == Terms<Int> { ..other.terms, cash_step: none }
+}
+
 spec fn Tariff.is_cliff(self, kind: CliffKind, quantity: Int, before: Int, after: Int) -> Bool {
   @change_after(quantity) == kind and before == @billed(quantity) and after == @billed(quantity + 1)
 }

@@ -137,3 +137,43 @@ pub proof fn a_break_point_is_honored(
   claim schedule.total(quantity) == point.total
   claim if schedule.quote(quantity) returns quote { quote.charged_as == point.charged_as }
 }
+
+// Nobody gets a bill that the till can't take.
+pub proof fn a_bill_can_be_paid_in_cash(bands: Schedule<Usd>, terms: Terms<Usd>, quantity: Int) {
+  spec schedule = bands.with_terms(terms)
+
+  require bands.with_terms(terms) succeeds and schedule.total(quantity) succeeds
+
+  claim if terms.cash_step is some(step) { schedule.total(quantity).units % step.units == 0 }
+}
+
+// The cash rounding is all that a step changes in a price, and nobody loses a whole step by it.
+// Nobody loses more than half of one, unless the multiple on the other side is outside the limits.
+pub proof fn cash_rounding_is_small(bands: Schedule<Usd>, terms: Terms<Usd>, quantity: Int) {
+  spec plain = bands.with_terms(Terms { ..terms, best_price: false, cash_step: none })
+  spec quote = bands.with_terms(terms).quote(quantity)
+  spec total = quote.total.units
+  spec rounding = quote.cash_rounding.units
+
+  require bands.with_terms(terms) succeeds and bands.with_terms(terms).quote(quantity) succeeds
+
+  claim total - rounding == plain.total(quote.charged_as).units
+  claim if terms.cash_step is none { rounding == 0 }
+  claim if terms.cash_step?.units is some(step) {
+    -step < rounding < step
+      and (2 * rounding <= step or total - step < terms.minimum.units)
+      and (2 * rounding > -step or (terms.cap is some(cap) and total + step > cap.units))
+  }
+}
+
+// Nobody is warned of a jump or a fall that only the cash step makes.
+pub proof fn a_step_makes_no_cliff(bands: Schedule<Usd>, terms: Terms<Usd>, at: Int) {
+  spec plain = bands.with_terms(Terms { ..terms, cash_step: none })
+  spec cliffs = bands.with_terms(terms).cliffs()
+
+  require bands.with_terms(terms) succeeds and 0 <= at < cliffs.size
+
+  claim any cliff in plain.cliffs() {
+    cliff.quantity == cliffs[at].quantity and cliff.kind == cliffs[at].kind
+  }
+}

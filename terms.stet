@@ -113,3 +113,8 @@ proof fn cash_keeps_to_limits(terms: Terms<Int>, amount: Int) {
     in_cash(terms, limited(terms, amount, 1)) == in_cash(terms, amount)
   }
 }
+
+proof fn cash_is_a_multiple(terms: Terms<Int>, amount: Int) {
+  require are_sound_terms(terms) and amount >= 0
+  claim if terms.cash_step is some(step) { in_cash(terms, amount) % step == 0 }
+}

@@ -93,6 +93,13 @@ pub fn Schedule.total(self, quantity: Int) -> Money fails QuantityError {
   claim succeeds == @tariff.can_bill(quantity)
   claim if fails error { @tariff.is_wrong_with(error, quantity) }
   claim if succeeds { result.units == @tariff.billed(quantity) }
+  claim if succeeds and @tariff.terms.cash_step is some(step) { result.units % step == 0 } by {
+    cash_is_a_multiple(
+      @tariff.terms,
+      limited(@tariff.terms, @tariff.ladder.subtotal(@tariff.charged_as(quantity)), 1),
+    )
+  }
+
   claim every larger in quantity..=@tariff.ladder.end() {
     if succeeds and @tariff.terms.best_price { result.units <= @tariff.billed(larger) }
   } by {
@@ -233,6 +240,15 @@ pub fn Schedule.cliffs(self) -> List<Cliff<Money>> {
   }
 
   claim every at in 1..result.size { result[at - 1].quantity < result[at].quantity }
+
+  // Each would be there without the cash step.
+  claim every plain: Tariff {
+    every cliff in result {
+      if plain.is_stepless(@tariff) { plain.change_after(cliff.quantity) == cliff.kind }
+    }
+  } by {
+    step_makes_no_cliff(@tariff, plain, cliff.quantity)
+  }
 
   @tariff.cliffs().map(cliff => Cliff<Money> {
     kind: cliff.kind,
