@@ -35,7 +35,6 @@ fn Ladder.break_points(self, terms: Terms<Int>) -> List<BreakPoint<Int>> {
     invariant @is_latest(terms, points.last(), start)
 
     proof {
-      cheapest_in_band(self, terms, at, start_of(@bands, at))
       cheapest_in_band(self, terms, at, end_of(@bands[at]))
       if at > 0 {
         none_is_cheaper(self, terms, end_of(@bands[at - 1]), start_of(@bands, at))
@@ -132,7 +131,5 @@ proof fn starts_a_stretch(ladder: Ladder, terms: Terms<Int>, first: Int) {
 
   prove every quantity in 0..first {
     ladder.cheapest_from(terms, quantity) != ladder.cheapest_from(terms, first)
-  } by {
-    none_is_cheaper(ladder, terms, quantity, first - 1)
   }
 }

@@ -138,7 +138,6 @@ proof fn limits_round_alike(ladder: Ladder, terms: Terms<Int>, quantity: Int, ra
   claim ladder.own_price(terms, quantity) <= in_cash(terms, ladder.rounding.rounded(exact + rate))
 
   prove limited(terms, ladder.subtotal(quantity), 1) == ladder.rounding.rounded(exact)
-  more_never_rounds_to_less(ladder.rounding, exact, exact + rate)
   more_is_never_less_in_cash(
     terms,
     ladder.rounding.rounded(exact),
@@ -159,6 +158,8 @@ proof fn step_makes_no_cliff(stepped: Tariff, plain: Tariff, quantity: Int) {
   before = plain.billed(quantity)
   after = plain.billed(quantity + 1)
   explained = ladder.rounding.rounded(plain.exact(quantity) + rate)
+
+  // Both totals are the plain ones, rounded to the step.
   best_price_steps_alike(stepped, plain, quantity)
   best_price_steps_alike(stepped, plain, quantity + 1)
   one_more_unit(stepped, quantity)

@@ -85,15 +85,10 @@ fn Tariff.extra(self, quantity: Int, added: Int) -> Int fails QuantityError {
 
 // The lowest price that there can be is the overall minimum's, and the highest is the cap's.
 proof fn price_is_in_range(ladder: Ladder, terms: Terms<Int>, quantity: Int) {
-  spec adjusted = limited(terms, ladder.subtotal(quantity), 1)
-
   require are_sound_terms(terms)
 
   claim ladder.own_price(terms, quantity) >= in_cash(terms, terms.minimum)
   claim if terms.cap is some(cap) { ladder.own_price(terms, quantity) <= in_cash(terms, cap) }
-
-  more_is_never_less_in_cash(terms, terms.minimum, adjusted)
-  if terms.cap is some(cap) { more_is_never_less_in_cash(terms, adjusted, cap) }
 }
 
 // The own price that an exact total comes to.
@@ -108,11 +103,4 @@ proof fn larger_has_higher_price(ladder: Ladder, terms: Terms<Int>, one: Int, ot
   require are_sound_terms(terms) and low >= 0
 
   claim ladder.price_at(terms, low) <= ladder.price_at(terms, high)
-
-  more_never_rounds_to_less(ladder.rounding, low, high)
-  more_is_never_less_in_cash(
-    terms,
-    limited(terms, ladder.rounding.rounded(low), 1),
-    limited(terms, ladder.rounding.rounded(high), 1),
-  )
 }
