@@ -86,30 +86,33 @@ A call fails with a `QuantityError` if a quantity is negative or past the last b
 **A caller that says `must not panic` can't be released yet,** because Stet doesn't use an added package's claims for that line. Write `must only panic explicitly` there, and put `claim never panics` on your function that makes the calls.
 
 ## What's proved
-For every schedule, set of terms, quantity, budget, rounding mode and number of decimal places:
-- `new` keeps the bands as they were given, adds no terms, and accepts every sound schedule and no other. In a sound one there's at least one band, each has a quantity of its own, only the last has no end, no price is negative, no minimum is above its cap, `per` and the places are in range, and `Money` can hold the totals on both sides of each boundary.
+These hold for every schedule, set of terms, quantity, budget, rounding mode and number of decimal places. An amount *fits* if `Money` can hold it.
+- `new` keeps the bands as they were given, adds no terms, and accepts every sound schedule and no other. A sound one has at least one band, no band is empty, and only the last can have no end. No price is negative, no minimum is above its cap, `per` and the places are in range, and the totals on both sides of each boundary fit.
 - `with_terms` keeps the bands and the terms as they were given. It refuses a negative minimum or cap, a minimum above the cap, and a cash step that isn't positive, has no multiple within those limits or makes an own price at a boundary too large. It refuses nothing else.
 - A quantity's own price is the exact amount that the bands describe, rounded once, and then raised to the overall minimum or lowered to the cap. With a cash step, it then goes to the nearest multiple within those limits, and halfway goes up. A total is the own price of the quantity charged, and is a multiple of any cash step. It's only refused if the quantity has no band or the total doesn't fit.
 - Without best price, the quantity charged is the one that was asked about. With it, it's the smallest at or above that with the lowest own price, so no larger order costs less.
 - A quantity from 0 to the schedule's end is in exactly one band.
 - A quote names the quantity charged, and is only refused if there's no band for it, or its total or the bands' total doesn't fit. It has one line for each band that's part of that total, and no other, in band order. Each line has exactly its own band's units, so none is charged twice, left out or put in the wrong band.
 - A quote's lines add up to the bands' rounded total, and with the adjustment and the cash rounding, to the quote's total. There's an adjustment exactly when an overall limit changed the bands' total, and it names the right one. The cash rounding is just what the step changed after that.
-- The lines' units add up to the quantity charged. Each line is less than a cent (or your money's smallest unit) from its band's exact charge for those units, and is within the band's minimum and cap.
+- The lines' units add up to the quantity charged. Each line is less than a cent (or your money's smallest unit) from its band's exact charge for those units, and is within the band's minimum and cap. Those only limit the line: the terms, including a cash step, can take the total past them.
 - A line has a `limit` exactly when its band's minimum or cap changed its exact charge, and its amount is then that minimum or cap.
 - A total plus the extra amount is the total of the combined quantity. `extra` is only refused if one of those totals would be.
 - The affordable quantity is within the budget and no larger one is, even where the total falls. `:nothing` means that no quantity is.
-- The cliffs are in order, have the right kinds and totals, and are exactly the quantities where one more unit makes the total jump or fall. Each would be there without the cash step.
+- The cliffs are in order, have the right kinds and totals, and are exactly the quantities where one more unit makes the total jump or fall. A cash step never makes a cliff, though it can flatten one.
 - The break points are in order, one for each quantity that best price would move orders to. Each spans exactly the quantities that would be moved there, and has the right total.
-- An error names something that's really wrong, and the right last quantity. If it names a band, that's the first one with a mistake, or if none has one, the first with a total that doesn't fit.
+- An error names something that's really wrong. If it says where the schedule ends, that's right. If it names a band, that's the first one with a mistake, or if none has one, the first with a total that doesn't fit.
 - No call overflows, panics or runs forever.
 
 **Where the proofs stop.** They hold the code to the definitions in meaning.stet and to `Rounding.rounded`, and can't show that those are what you meant. They also take the standard library's own claims as given. As a check on the definitions, proved.stet has rules that are worded without them, and are proved for `Decimal(2)`:
 - No total or line is negative, and if every band is graduated and there are no terms, the total never falls.
-- Counting units down a quote, each line ends in its own band, and the next unit is in the next line's.
-- Paying in two steps costs the same as paying at once, a total always buys its own quantity, and no fall is hidden.
+- If you number a quote's units from its first line on, each line's last unit is in that line's band, and the next unit is in the next line's band.
+- Paying in two steps costs the same as paying at once.
+- If your budget covers an order, you're told that you can afford at least that many.
+- Wherever one more unit costs less, a fall is listed.
 - A total is within the overall minimum and cap, and the lines, the adjustment and the cash rounding add up to it.
-- With a cash step, a total is a multiple of it, and no cliff is listed that wouldn't be without it. Less its cash rounding, a quote's total is what the quantity that it names costs without the step or best price. The cash rounding is 0 without a step, and less than a step with one. It's only more than half a step where the nearer multiple is outside the overall limits.
-- With best price, no larger order costs less, and an order in a break point's stretch is charged just what that says. A quote's total is what the quantity that it names costs without best price, and an order is only moved up, and only to save money.
+- With a cash step, a total is a multiple of it, and no cliff is listed that wouldn't be without it.
+- If you take the cash rounding off a quote's total, you get what the quantity charged costs with no step and no best price. The cash rounding is 0 without a step, and less than a step with one. It's only more than half a step where the nearer multiple is outside the overall limits.
+- With best price, no larger order costs less, and an order in a break point's stretch is charged just what that says. A quote's total is what the quantity charged costs without best price, and an order is only moved up, and only to save money.
 
 No rule depends on a check at run time, apart from the refusals above.
 
