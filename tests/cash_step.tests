@@ -134,6 +134,12 @@ test "terms are refused if no multiple of the step is within their limits" {
     == "no multiple of the cash step is within the overall limits"
 }
 
+test "a cap that's above zero but below the step is refused" {
+  best_price = each(true, false)
+  expect flyers(Terms { cap: 0.99, cash_step: 1, best_price }) fails _
+  expect flyers(Terms { cap: each(0.01, 0.04), cash_step: 0.05, best_price }) fails _
+}
+
 test "a step that's zero or negative is refused" {
   expect flyers(Terms { cash_step: each(0, -0.05) }) fails :cash_step_not_positive
   expect "{TermsError.cash_step_not_positive}" == "the cash step can't be zero or negative"
