@@ -95,6 +95,19 @@ pub proof fn a_bill_keeps_to_its_terms(bands: Schedule<Usd>, terms: Terms<Usd>, 
   }
 }
 
+// A seller whose cap is above zero never gives away an order that the bands charge that much for,
+// even if they charge more than money can hold. Best price is left off, to get its own price.
+pub proof fn a_cap_gives_nothing_away(bands: Schedule<Usd>, terms: Terms<Usd>, quantity: Int) {
+  spec plain = bands.with_terms(Terms {})
+  spec capped = bands.with_terms(Terms { ..terms, best_price: false })
+  spec cap = terms.cap else 0
+
+  require bands.with_terms(terms) succeeds and cap > 0 and bands.band_of(quantity) succeeds
+  require if plain.total(quantity) returns uncapped { uncapped >= cap }
+
+  claim capped.total(quantity) > 0
+}
+
 // With best price, nobody could save by ordering more.
 pub proof fn no_larger_order_costs_less(
   bands: Schedule<Usd>,
