@@ -163,7 +163,10 @@ spec fn Ladder.exact(self, quantity: Int) -> Int {
 spec fn Ladder.subtotal(self, quantity: Int) -> Int { @rounding.rounded(@exact(quantity)) }
 
 spec fn are_sound_terms(terms: Terms<Int>) -> Bool {
-  has_sound_limits(terms) and (terms.cash_step else 1) > 0 and not step_misses_limits(terms)
+  has_sound_limits(terms)
+    and (terms.cash_step else 1) > 0
+    and not step_misses_limits(terms)
+    and not cap_is_below_step(terms)
 }
 
 spec fn has_sound_limits(terms: Terms<Int>) -> Bool {
@@ -176,6 +179,11 @@ spec fn step_misses_limits(terms: Terms<Int>) -> Bool {
     and step > 0
     and terms.cap is some(cap)
     and multiple_above(terms.minimum, step) > cap
+}
+
+// Whether the overall cap is above zero but below the cash step.
+spec fn cap_is_below_step(terms: Terms<Int>) -> Bool {
+  terms.cap is some(cap) and terms.cash_step is some(step) and 0 < cap < step
 }
 
 // The multiples of a step on either side of an amount that isn't negative. Each may equal it.
@@ -209,6 +217,8 @@ spec fn is_wrong_with_terms(error: TermsError, terms: Terms<Int>) -> Bool {
     :overall_minimum_above_cap => terms.cap is some(cap) and 0 <= cap < terms.minimum
     :cash_step_not_positive => has_sound_limits(terms) and (terms.cash_step else 1) <= 0
     :cash_step_misses_limits => has_sound_limits(terms) and step_misses_limits(terms)
+    :overall_cap_below_cash_step =>
+      has_sound_limits(terms) and not step_misses_limits(terms) and cap_is_below_step(terms)
     :cash_total_too_large => false
   }
 }

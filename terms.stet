@@ -3,7 +3,7 @@ part of tiers
 
 // A quantity's own price is the bands' rounded total, raised to `minimum` or lowered to `cap`. With
 // a `cash_step`, it's then rounded to the nearest multiple of that within those limits, and halfway
-// goes up.
+// goes up. A `cap` can't be below the step, unless it's 0, which makes every order free.
 //
 // With `best_price`, a quantity is charged as whichever one at or above it has the lowest own
 // price, or as the smallest of those that tie.
@@ -22,6 +22,7 @@ pub type TermsError =
   | cash_step_not_positive
   | cash_step_misses_limits
   | cash_total_too_large
+  | overall_cap_below_cash_step
 
 TermsError is Shown {
   fn text(self) -> Text {
@@ -32,6 +33,7 @@ TermsError is Shown {
       :cash_step_not_positive => "the cash step can't be zero or negative"
       :cash_step_misses_limits => "no multiple of the cash step is within the overall limits"
       :cash_total_too_large => "the cash step makes a boundary's total too large for the money type"
+      :overall_cap_below_cash_step => "the overall cap is below the cash step"
     }
   }
 }
@@ -50,7 +52,10 @@ fn fault_in_terms(terms: Terms<Int>) -> TermsError? {
   step = try terms.cash_step
   if step <= 0 { return :cash_step_not_positive }
   cap = try terms.cap
-  if cap / step * step < terms.minimum { :cash_step_misses_limits } else { none }
+  if cap / step * step < terms.minimum { return :cash_step_misses_limits }
+
+  // The only multiple within such a cap is 0, so every order would be free.
+  if 0 < cap < step { :overall_cap_below_cash_step } else { none }
 }
 
 // Raises an amount to the overall minimum, or lowers it to the cap. `scale` of the amount's units

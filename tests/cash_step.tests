@@ -135,9 +135,58 @@ test "terms are refused if no multiple of the step is within their limits" {
 }
 
 test "a cap that's above zero but below the step is refused" {
+  terms = each(
+    Terms<Usd> { cap: 0.99, cash_step: 1 },
+    Terms<Usd> { cap: 0.01, cash_step: 0.05 },
+    Terms<Usd> { cap: 0.04, cash_step: 0.05 },
+  )
+
   best_price = each(true, false)
-  expect flyers(Terms { cap: 0.99, cash_step: 1, best_price }) fails _
-  expect flyers(Terms { cap: each(0.01, 0.04), cash_step: 0.05, best_price }) fails _
+  expect flyers(Terms { ..terms, best_price }) fails :overall_cap_below_cash_step
+  expect "{TermsError.overall_cap_below_cash_step}" == "the overall cap is below the cash step"
+}
+
+test "any other mistake in such terms is reported first" {
+  terms = Terms<Usd> { cap: 0.99, cash_step: 1 }
+  expect flyers(Terms { ..terms, minimum: 0.50 }) fails :cash_step_misses_limits
+  expect flyers(Terms { ..terms, minimum: 1 }) fails :overall_minimum_above_cap
+  expect flyers(Terms { ..terms, minimum: -0.01 }) fails :negative_overall_minimum
+  expect flyers(Terms { ..terms, cap: -0.01 }) fails :negative_overall_cap
+}
+
+test "a cap that equals the step is accepted" {
+  schedule = flyers(Terms { cap: 1, cash_step: 1 })
+  expect bill(schedule, 905) == ([25, 105.63], 0, 1)
+  expect schedule.quote(905).adjustment == Adjustment<Usd> { limit: :cap, amount: -129.63 }
+  expect schedule.affordable(0.99) == :nothing and schedule.affordable(1) == :unlimited
+}
+
+test "a cap that's just short of two steps bills one" {
+  schedule = flyers(Terms { cap: 1.99, cash_step: 1 })
+  expect bill(schedule, 905) == ([25, 105.63], -0.99, 1)
+  expect schedule.quote(905).adjustment == Adjustment<Usd> { limit: :cap, amount: -128.64 }
+}
+
+test "a cap of zero asks for free orders, even with a step" {
+  schedule = flyers(Terms { cap: 0, cash_step: 1 })
+  expect bill(schedule, 905) == ([25, 105.63], 0, 0)
+  expect schedule.quote(905).adjustment == Adjustment<Usd> { limit: :cap, amount: -130.63 }
+  expect schedule.affordable(0) == :unlimited
+}
+
+test "a small cap is accepted with no step, or a smaller one" {
+  expect flyers(Terms { cap: 0.99 }).total(905) == 0.99
+  expect flyers(Terms { cap: 0.99, cash_step: 0.01 }).total(905) == 0.99
+}
+
+type Yen = Decimal(0)
+
+test "a cap has to reach the step in money with no decimal places too" {
+  plain = Schedule<Yen>.new([Band { basis: :graduated, rate: 3 }])
+  expect plain.with_terms(Terms { cap: 9, cash_step: 10 }) fails :overall_cap_below_cash_step
+
+  schedule = plain.with_terms(Terms { cap: 10, cash_step: 10 })
+  expect [1, 2, 100].map(quantity => schedule.total(quantity)) == [0, 10, 10]
 }
 
 test "a step that's zero or negative is refused" {

@@ -100,6 +100,10 @@ fn Model.has_no_cash_total(self) -> Bool {
   i128(@terms.minimum.units.ceil_div(step.units)) * step.units > cap.units
 }
 
+fn Model.has_cap_below_step(self) -> Bool {
+  @terms.cap is some(cap) and @terms.cash_step is some(step) and cap > 0 and cap < step
+}
+
 // A schedule with no end has too many quantities to try, so there this tries each band's first.
 fn Model.larger_orders(self, quantity: Int) -> List<Int> {
   if @bands.last()?.up_to is some(end) {
@@ -305,6 +309,11 @@ test "so does one with a cash step, which makes no cliff of its own" (
     return
   }
 
+  if model.has_cap_below_step() {
+    expect model.schedule() fails :overall_cap_below_cash_step
+    return
+  }
+
   expect_same_everywhere(model)
   without_step = Model { ..plain, terms }.schedule().cliffs()
   for cliff in model.schedule().cliffs() {
@@ -411,6 +420,11 @@ fn expect_same_or_refused<Money: Decimal>(large: LargeCase, terms: Terms<Money> 
 
   if model.has_no_cash_total() {
     expect model.schedule() fails :cash_step_misses_limits
+    return
+  }
+
+  if model.has_cap_below_step() {
+    expect model.schedule() fails :overall_cap_below_cash_step
     return
   }
 
