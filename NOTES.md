@@ -14,6 +14,7 @@
 8. With best price, no larger order costs less than mine, and I pay the true own price of the quantity that my quote names. My order is only moved if that saves money, and then to the smallest quantity that saves the most.
 9. The extra amount, the affordable quantity, the cliffs and the break points all agree with the totals that I'd really pay.
 10. With a cash step, every total is a multiple of it.
+11. If my overall cap is above zero, a quantity whose bands' total reaches it never has an own price of zero.
 
 ## Other rules
 - A line is the step between two rounded running totals, so a part of a cent that one line loses goes to the next. Two bands with the same exact charge can differ by a cent. Under `:half_even`, a running total that's a tie goes up, unless the bands' total is a tie that goes down.
@@ -23,7 +24,7 @@
 - A jump or a fall that's too small to change the rounded total isn't listed, and nor is the end of the last band.
 - `extra` takes a negative `added`, as long as the quantity that's left is in a band.
 - A schedule is refused if money can't hold the bands' total on either side of one of its boundaries, even if an overall cap would lower it. Terms are refused if their cash step rounds an own price there to more than money can hold, even if best price would move that order.
-- Terms with several mistakes are refused for the first of these: a negative minimum, a negative cap, a minimum above the cap, a cash step that's zero or negative, no multiple of it within the limits, a price at a boundary that it makes too large.
+- Terms with several mistakes are refused for the first of these: a negative minimum, a negative cap, a minimum above the cap, a cash step that's zero or negative, no multiple of it within the limits, a cap that's above zero but below the step, a price at a boundary that the step makes too large.
 
 ### Settled by the owner
 - **Each band chooses between graduated and whole-quantity,** and a schedule may mix them. A whole-quantity band replaces all the bands before it, and a graduated band adds to the total at the end of the band before it.

@@ -61,7 +61,7 @@ Console.print("{in_cash.total}, with {in_cash.cash_rounding} of cash rounding")
 | Field | Meaning |
 |-|-|
 | `minimum`, `cap` | A quantity's *own price* is the bands' rounded total, raised to the minimum or lowered to the cap. That goes for 0 too. Each band's limits apply first. |
-| `cash_step` | The own price is then rounded to the nearest multiple of this. Halfway goes up, whatever the schedule's `rounding`. The minimum and the cap still hold, so if the nearest multiple is outside them, it goes to the one on the other side: with a step of 0.05, a cap of 99.98 bills 99.95. |
+| `cash_step` | The own price is then rounded to the nearest multiple of this. Halfway goes up, whatever the schedule's `rounding`. The minimum and the cap still hold, so if the nearest multiple is outside them, it goes to the one on the other side: with a step of 0.05, a cap of 99.98 bills 99.95. A cap that's above zero has to be at least one step, since a smaller one would make every order free. A cap of exactly 0 asks for that, and is accepted. |
 | `best_price` | A quantity is charged as whichever one at or above it has the lowest own price. A tie goes to the smallest, so an order is only moved if that saves money. |
 
 Each is optional. A total is the own price of the quantity charged, and extra amounts, budgets, cliffs and break points all go by those totals.
@@ -70,7 +70,7 @@ Each is optional. A total is the own price of the quantity charged, and extra am
 | Call | What it returns |
 |-|-|
 | `Schedule<Money>.new(bands, per: 1, rounding: :half_up)` | A schedule, or a `ScheduleError` that says what's wrong. `Money` is your own Decimal type, with 0 to 9 places. |
-| `with_terms(terms)` | A schedule with the same bands and these terms, in place of any earlier ones. A `TermsError` says if the minimum or the cap is negative, or the minimum is above the cap. It also says if the cash step is zero or negative, has no multiple within those limits, or takes a price at a boundary past what `Money` can hold. |
+| `with_terms(terms)` | A schedule with the same bands and these terms, in place of any earlier ones. A `TermsError` says if the minimum or the cap is negative, or the minimum is above the cap. It also says if the cash step is zero or negative, has no multiple within those limits, or takes a price at a boundary past what `Money` can hold, or if the cap is above zero but below the step. |
 | `total(quantity)` | The bands' exact amount, rounded once, after any terms. |
 | `quote(quantity)` | That `total`, the quantity that it's `charged_as`, and that quantity's `lines`. Each has a `band` index, its `units`, its `amount`, and the `limit` that changed it, if any. If the overall minimum or cap changed the rounded total, the `adjustment` has that `limit` and the signed `amount`. `cash_rounding` is the signed amount that the cash step then added, or 0. |
 | `extra(quantity, added)` | The change in the total, which is negative if the bigger order costs less. Bill a first order by `total`, since `extra(0, added)` leaves out what a quantity of 0 costs. |
@@ -88,7 +88,7 @@ A call fails with a `QuantityError` if a quantity is negative or past the last b
 ## What's proved
 These hold for every schedule, set of terms, quantity, budget, rounding mode and number of decimal places. An amount *fits* if `Money` can hold it.
 - `new` keeps the bands as they were given, adds no terms, and accepts every sound schedule and no other. A sound one has at least one band, no band is empty, and only the last can have no end. No price is negative, no minimum is above its cap, `per` and the places are in range, and the totals on both sides of each boundary fit.
-- `with_terms` keeps the bands and the terms as they were given. It refuses a negative minimum or cap, a minimum above the cap, and a cash step that isn't positive, has no multiple within those limits or makes an own price at a boundary too large. It refuses nothing else.
+- `with_terms` keeps the bands and the terms as they were given. It refuses a negative minimum or cap, a minimum above the cap, a cap that's above zero but below the cash step, and a step that isn't positive, has no multiple within those limits or makes an own price at a boundary too large. It refuses nothing else.
 - A quantity's own price is the exact amount that the bands describe, rounded once, and then raised to the overall minimum or lowered to the cap. With a cash step, it then goes to the nearest multiple within those limits, and halfway goes up. A total is the own price of the quantity charged, and is a multiple of any cash step. It's only refused if the quantity has no band or the total doesn't fit.
 - Without best price, the quantity charged is the one that was asked about. With it, it's the smallest at or above that with the lowest own price, so no larger order costs less.
 - A quantity from 0 to the schedule's end is in exactly one band.
@@ -110,6 +110,7 @@ These hold for every schedule, set of terms, quantity, budget, rounding mode and
 - If your budget covers an order, you're told that you can afford at least that many.
 - Wherever one more unit costs less, a fall is listed.
 - A total is within the overall minimum and cap, and the lines, the adjustment and the cash rounding add up to it.
+- If the overall cap is above zero, a quantity whose bands' total reaches it has an own price above zero. Best price can still move it to a larger quantity that's free.
 - With a cash step, a total is a multiple of it, and no cliff is listed that wouldn't be without it.
 - If you take the cash rounding off a quote's total, you get what the quantity charged costs with no step and no best price. The cash rounding is 0 without a step, and less than a step with one. It's only more than half a step where the nearer multiple is outside the overall limits.
 - With best price, no larger order costs less, and an order in a break point's stretch is charged just what that says. A quote's total is what the quantity charged costs without best price, and an order is only moved up, and only to save money.
