@@ -1,7 +1,7 @@
 # Notes
 
 ## Open questions about the spec
-- **What if the nearest multiple of the cash step is outside the overall minimum or cap?** The ticket would bill 100.00 under a cap of 99.98 with a step of 0.05, which breaks rule 2. So rule 2 wins, and just those prices go to the nearest multiple within the limits: 99.95 there, and 10.05 for a minimum of 10.02. The amount that a rate explains is rounded the same way, so that this makes no jump. Terms with no multiple between their minimum and cap are refused, since no total could keep both rule 2 and rule 10. Limits that are multiples of the step never clash.
+None.
 
 ## Rules that must always hold
 1. A quantity's own price is the exact amount that the bands describe, rounded once, and then raised to the overall minimum or lowered to the overall cap. With a cash step, it's then rounded to the nearest multiple of the step that's within those limits, and halfway goes up in every rounding mode. Without best price, that's my total.
@@ -23,7 +23,7 @@
 - A budget is compared with the rounded total, after any cash step. A negative budget covers nothing.
 - A jump or a fall that's too small to change the rounded total isn't listed, and nor is the end of the last band.
 - `extra` takes a negative `added`, as long as the quantity that's left is in a band.
-- A schedule is refused if money can't hold the bands' total on either side of one of its boundaries, even if an overall cap would lower it. Terms are refused if their cash step rounds an own price there to more than money can hold, even if best price would move that order.
+- A schedule is refused if money can't hold the bands' total on either side of one of its boundaries, even if an overall cap would lower it.
 - Terms with several mistakes are refused for the first of these: a negative minimum, a negative cap, a minimum above the cap, a cash step that's zero or negative, no multiple of it within the limits, a cap that's above zero but below the step, a price at a boundary that the step makes too large.
 
 ### Settled by the owner
@@ -38,3 +38,9 @@
 - **No rate or amount can be negative,** so a total is never a refund.
 - **A jump is counted from the exact amount after the terms:** the bands' exact total for the quantity charged, raised to the overall minimum or lowered to the cap. So an exact 24.996 under a minimum of 25 counts as 25, though it rounds to 25.00 and its quote has no adjustment.
 - **A program that spells out every field of a `Quote` may need an edit when a quote gains one.** One that builds a `Quote` has to give `charged_as`, and a pattern such as `Quote { lines, total }` has to end with `..`. One that reads fields by name needs no change.
+- **If the nearest multiple of the cash step is outside the overall minimum or cap, a price goes to the nearest one within them,** though that can move it by almost a whole step. With a step of 1.00, a cap of 99.99 bills 99.00, and a minimum of 10.01 bills 11.00. The amount that a rate explains is rounded the same way, so that this makes no jump. Terms are refused if there's no multiple between their minimum and cap, or if their cap is above zero but below the step.
+- **Terms are refused if their cash step rounds an own price at a boundary to more than money can hold,** even if best price would move that order.
+- **A band's own minimum and cap only hold its line,** so the cash step can take a total past them. With a step of 1.00, a band with a cap of 9.50 can bill 10.00.
+- **New terms replace all of the earlier ones.** A second `with_terms` that only gives a cash step drops an earlier cap.
+- **A band with no prices is accepted,** and best price may move orders into it.
+- **A flat part that the cash step hides at its boundary makes no cliff,** there or later, though the total may then rise by a step inside the band.
