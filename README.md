@@ -39,6 +39,8 @@ demo/main.stet is a longer example.
 
 Only `basis` is required, and nothing can be negative. A quantity of 0 pays the first band's flat part and minimum. To make it free, begin with `Band { basis: :graduated, up_to: 0 }`.
 
+**A band with no prices is accepted, and charges nothing.** Best price, below, may move orders into it: if the last band is `Band { basis: :whole_quantity }`, every order is then free, unless there's an overall minimum. **If you read bands from a file, refuse unknown fields,** since a misspelled `rate` is otherwise 0. For JSON, use `json.decode_strict`, because `json.decode` skips them.
+
 ## Terms on the whole order
 Import `Terms` too, and add these lines to the example.
 ```stet
