@@ -1,6 +1,5 @@
 import tiers { Band, QuantityError, Schedule, ScheduleError }
-
-type Usd = Decimal(2)
+import ./price_lists { Usd }
 
 fn ending_at(ends: [Int?]) -> Schedule<Usd> {
   Schedule<Usd>.new(ends.map(up_to => Band<Usd> { basis: :graduated, up_to }))

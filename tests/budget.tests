@@ -1,10 +1,5 @@
 import tiers { Band, Schedule }
-
-type Usd = Decimal(2)
-
-fn one_band(band: Band<Usd>, rounding: Round = :half_up) -> Schedule<Usd> {
-  Schedule<Usd>.new([band], rounding: rounding)
-}
+import ./price_lists { Usd, one_band }
 
 test "a budget is spent band by band" {
   schedule = Schedule<Usd>.new([

@@ -1,15 +1,13 @@
 import tiers { Adjustment, Band, BreakPoint, Cliff, Line, Quote, Schedule, Terms, TermsError }
-import ./price_lists { Usd, flyers }
+import ./price_lists { Usd, Yen, flyers, one_band }
+
+const cent_each = Band<Usd> { basis: :graduated, rate: 0.01 }
 
 // The lines' amounts, the cash rounding and the total.
 fn bill(schedule: Schedule<Usd>, quantity: Int) -> (List<Usd>, Usd, Usd) {
   quote = schedule.quote(quantity)
   expect quote.total == schedule.total(quantity)
   (quote.lines.map(line => line.amount), quote.cash_rounding, quote.total)
-}
-
-fn at_rate(rate: tiers.Rate, terms: Terms<Usd>, rounding: Round = :half_up) -> Schedule<Usd> {
-  Schedule<Usd>.new([Band { basis: :graduated, rate }], rounding: rounding).with_terms(terms)
 }
 
 test "a total goes to the nearest multiple of the step, and the quote shows the difference" {
@@ -51,7 +49,7 @@ test "so does best price, which doesn't move an order that the step makes a tie"
 }
 
 test "halfway goes up, whatever the schedule's rounding mode" {
-  schedule = at_rate(0.01, Terms { cash_step: 0.10 }, each(Round.all))
+  schedule = one_band(cent_each, each(Round.all)).with_terms(Terms { cash_step: 0.10 })
   expect [4, 5, 25].map(quantity => schedule.total(quantity)) == [0, 0.10, 0.30]
   expect schedule.cliffs().is_empty()
   expect schedule.affordable(0) == :largest(4) and schedule.affordable(0.19) == :largest(14)
@@ -59,7 +57,8 @@ test "halfway goes up, whatever the schedule's rounding mode" {
 }
 
 test "the step rounds the rounded total, and not the exact one" {
-  expect bill(at_rate(0.045, Terms { cash_step: 0.10 }), 1) == ([0.05], 0.05, 0.10)
+  schedule = one_band(Band { basis: :graduated, rate: 0.045 }).with_terms(Terms { cash_step: 0.10 })
+  expect bill(schedule, 1) == ([0.05], 0.05, 0.10)
 }
 
 test "the step alone makes no jump, and can flatten one" {
@@ -179,8 +178,6 @@ test "a small cap is accepted with no step, or a smaller one" {
   expect flyers(Terms { cap: 0.99, cash_step: 0.01 }).total(905) == 0.99
 }
 
-type Yen = Decimal(0)
-
 test "a cap has to reach the step in money with no decimal places too" {
   plain = Schedule<Yen>.new([Band { basis: :graduated, rate: 3 }])
   expect plain.with_terms(Terms { cap: 9, cash_step: 10 }) fails :overall_cap_below_cash_step
@@ -203,7 +200,7 @@ test "a step of one cent changes nothing, and nor does having none" {
 const most = Int.max_value()
 
 test "a total that the step rounds up to more than money can hold is refused" {
-  schedule = at_rate(0.01, Terms { cash_step: 0.10 })
+  schedule = one_band(cent_each).with_terms(Terms { cash_step: 0.10 })
   expect schedule.total(most - 3) == Usd.units(most - 7)
   expect schedule.total(most - 2) fails :too_large
   expect schedule.quote(most - 2) fails :too_large
@@ -226,7 +223,7 @@ test "so are terms that would give a cliff such a total" {
 }
 
 test "the step can round down to a total whose lines are too large to quote" {
-  schedule = at_rate(0.02, Terms { cash_step: 1 })
+  schedule = one_band(Band { basis: :graduated, rate: 0.02 }).with_terms(Terms { cash_step: 1 })
   largest = most / 2 + 21
   expect schedule.affordable(Usd.units(most)) == :largest(largest)
   expect schedule.total(largest) == Usd.units(most - 7)

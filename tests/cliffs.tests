@@ -1,6 +1,5 @@
 import tiers { Band, Cliff, Schedule }
-
-type Usd = Decimal(2)
+import ./price_lists { Usd }
 
 // The cliffs when 100 units at a dollar each are followed by this band.
 fn cliffs_into(band: Band<Usd>) -> List<Cliff<Usd>> {

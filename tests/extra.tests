@@ -1,6 +1,5 @@
 import tiers { Band, Schedule }
-
-type Usd = Decimal(2)
+import ./price_lists { Usd }
 
 fn bulk_discount() -> Schedule<Usd> {
   Schedule<Usd>.new([

@@ -4,12 +4,7 @@ import big { Integer }
 import tiers {
   Adjustment, Affordable, Band, Basis, BreakPoint, Cliff, Limit, Line, Rate, Schedule, Terms,
 }
-
-type Yen = Decimal(0)
-type Usd = Decimal(2)
-type Dinar = Decimal(3)
-type Bitcoin = Decimal(8)
-type Nano = Decimal(9)
+import ./price_lists { Bitcoin, Dinar, Nano, Usd, Yen }
 
 // The fewest and the most places that money can have, and some that are used in between.
 type Currency = yen | usd | dinar | bitcoin | nano

@@ -1,8 +1,6 @@
 // Every call, on money that doesn't have two decimal places. The amounts were worked out by hand.
 import tiers { Band, Cliff, Line, Quote, Schedule }
-
-type Yen = Decimal(0)
-type Dinar = Decimal(3)
+import ./price_lists { Dinar, Yen }
 
 fn in_yen() -> Schedule<Yen> {
   Schedule<Yen>.new([

@@ -1,7 +1,15 @@
-// Price lists that several files of tests use.
+// The types of money and the price lists that several files of tests use.
 import tiers { Band, Schedule, Terms }
 
+pub type Yen = Decimal(0)
 pub type Usd = Decimal(2)
+pub type Dinar = Decimal(3)
+pub type Bitcoin = Decimal(8)
+pub type Nano = Decimal(9)
+
+pub fn one_band(band: Band<Usd>, rounding: Round = :half_up) -> Schedule<Usd> {
+  Schedule<Usd>.new([band], rounding: rounding)
+}
 
 pub fn flyers(terms: Terms<Usd>) -> Schedule<Usd> {
   bands: List<Band<Usd>> = [

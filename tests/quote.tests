@@ -1,6 +1,5 @@
 import tiers { Band, Line, Quote, Schedule }
-
-type Usd = Decimal(2)
+import ./price_lists { Usd }
 
 fn mixed() -> Schedule<Usd> {
   Schedule<Usd>.new([

@@ -1,6 +1,7 @@
 import tiers { Band, Schedule }
+import ./price_lists { Nano, Usd, Yen }
 
-type Usd = Decimal(2)
+type TooFine = Decimal(10)
 
 fn totals(bands: [Band<Usd>], quantities: [Int]) -> List<Usd> {
   schedule = Schedule<Usd>.new(bands)
@@ -71,10 +72,6 @@ test "a rate can be for several units, and no fraction of it is lost" {
   expect by_minute.total(59) == 0.09 and by_minute.total(60) == 0.10
   expect by_minute.total(60_000_000_000_000) == 100_000_000_000
 }
-
-type Yen = Decimal(0)
-type Nano = Decimal(9)
-type TooFine = Decimal(10)
 
 test "money can have from 0 to 9 places" {
   expect Schedule<Yen>.new([Band { basis: :graduated, rate: 0.5, flat: 3 }]).total(3) == 5
