@@ -1,14 +1,8 @@
 import tiers { Adjustment, Band, Cliff, Line, Quote, Schedule, Terms }
+import ./bills { Bill, expect_bill }
 import ./price_lists { Usd, flyers, freight }
 
 const best = Terms<Usd> { best_price: true }
-
-// The quantity that's charged, and the total.
-fn deal(schedule: Schedule<Usd>, quantity: Int) -> (Int, Usd) {
-  quote = schedule.quote(quantity)
-  expect quote.total == schedule.total(quantity)
-  (quote.charged_as, quote.total)
-}
 
 test "an order is charged as a larger one that costs less, and gets its lines" {
   expect flyers(best).quote(each(661, 905)) == Quote<Usd> {
@@ -18,18 +12,22 @@ test "an order is charged as a larger one that costs less, and gets its lines" {
   }
 
   expect flyers(best).band_of(905) == 1
-  expect deal(flyers(Terms {}), 905) == (905, 130.63)
+  expect_bill(flyers(Terms {}), 905, Bill { lines: [25, 105.63], total: 130.63 })
 }
 
 test "an order isn't moved for a tie" {
-  expect deal(flyers(best), 660) == (660, 100)
-  expect deal(freight(best), 75) == (75, 150)
-  expect deal(freight(best), 76) == (100, 150)
+  expect_bill(flyers(best), 660, Bill { lines: [25, 75], total: 100 })
+  expect_bill(freight(best), 75, Bill { lines: [150], total: 150 })
+  expect_bill(freight(best), 76, Bill { moved_to: 100, lines: [150], total: 150 })
 }
 
 test "an order can be moved past a band" {
-  expect deal(freight(best), 366) == (366, 549)
-  expect deal(freight(best), each(367, 450, 500, 700)) == (1000, 550)
+  expect_bill(freight(best), 366, Bill { lines: [549], total: 549 })
+  expect_bill(freight(best), each(367, 450, 500, 700), Bill {
+    moved_to: 1000,
+    lines: [550],
+    total: 550,
+  })
 }
 
 test "of two larger orders whose rounded totals tie, the smaller is charged" {
@@ -39,7 +37,7 @@ test "of two larger orders whose rounded totals tie, the smaller is charged" {
     Band { basis: :whole_quantity, flat: 5 },
   ])
 
-  expect deal(schedule.with_terms(best), 0) == (2, 5)
+  expect_bill(schedule.with_terms(best), 0, Bill { moved_to: 2, lines: [5], total: 5 })
 }
 
 test "extra amounts, budgets and cliffs go by the best price" {
@@ -53,7 +51,7 @@ test "extra amounts, budgets and cliffs go by the best price" {
 
 test "best price compares prices that were raised to the overall minimum" {
   schedule = flyers(Terms { minimum: 120, best_price: true })
-  expect deal(schedule, 820) == (820, 120) and schedule.quote(820).adjustment is none
+  expect_bill(schedule, 820, Bill { lines: [25, 95], total: 120 })
   expect schedule.quote(905) == Quote<Usd> {
     charged_as: 1000,
     lines: [Line { band: 2, units: 1000, amount: 100 }],
@@ -83,5 +81,9 @@ test "an order can be moved to the largest Int" {
     Band { basis: :whole_quantity, flat: 1 },
   ])
 
-  expect deal(schedule.with_terms(best), 1005) == (Int.max_value(), 1)
+  expect_bill(schedule.with_terms(best), 1005, Bill {
+    moved_to: Int.max_value(),
+    lines: [1],
+    total: 1,
+  })
 }

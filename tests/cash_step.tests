@@ -1,14 +1,8 @@
-import tiers { Adjustment, Band, BreakPoint, Cliff, Line, Quote, Schedule, Terms, TermsError }
+import tiers { Band, BreakPoint, Cliff, Line, Quote, Schedule, Terms, TermsError }
+import ./bills { Bill, by_cap, by_minimum, expect_bill }
 import ./price_lists { Usd, Yen, flyers, one_band }
 
 const cent_each = Band<Usd> { basis: :graduated, rate: 0.01 }
-
-// The lines' amounts, the cash rounding and the total.
-fn bill(schedule: Schedule<Usd>, quantity: Int) -> (List<Usd>, Usd, Usd) {
-  quote = schedule.quote(quantity)
-  expect quote.total == schedule.total(quantity)
-  (quote.lines.map(line => line.amount), quote.cash_rounding, quote.total)
-}
 
 test "a total goes to the nearest multiple of the step, and the quote shows the difference" {
   schedule = flyers(Terms { cash_step: 0.05 })
@@ -20,8 +14,8 @@ test "a total goes to the nearest multiple of the step, and the quote shows the 
     total: 130.65,
   }
 
-  expect bill(schedule, 904) == ([25, 105.50], 0, 130.50)
-  expect bill(schedule, 1002) == ([100.12], -0.02, 100.10)
+  expect_bill(schedule, 904, Bill { lines: [25, 105.50], total: 130.50 })
+  expect_bill(schedule, 1002, Bill { lines: [100.12], cash_rounding: -0.02, total: 100.10 })
 }
 
 test "extra amounts and cliffs go by the stepped prices" {
@@ -43,8 +37,8 @@ test "so do budgets and break points" {
 
 test "so does best price, which doesn't move an order that the step makes a tie" {
   schedule = flyers(Terms { cash_step: 1, best_price: true })
-  expect schedule.quote(663).charged_as == 663 and bill(schedule, 663) == ([25, 75.38], -0.38, 100)
-  expect schedule.quote(664).charged_as == 1000 and bill(schedule, 664) == ([100], 0, 100)
+  expect_bill(schedule, 663, Bill { lines: [25, 75.38], cash_rounding: -0.38, total: 100 })
+  expect_bill(schedule, 664, Bill { moved_to: 1000, lines: [100], total: 100 })
   expect schedule.cliffs() == [Cliff<Usd> { kind: :jump, quantity: 100, before: 25, after: 30 }]
 }
 
@@ -58,7 +52,7 @@ test "halfway goes up, whatever the schedule's rounding mode" {
 
 test "the step rounds the rounded total, and not the exact one" {
   schedule = one_band(Band { basis: :graduated, rate: 0.045 }).with_terms(Terms { cash_step: 0.10 })
-  expect bill(schedule, 1) == ([0.05], 0.05, 0.10)
+  expect_bill(schedule, 1, Bill { lines: [0.05], cash_rounding: 0.05, total: 0.10 })
 }
 
 test "the step alone makes no jump, and can flatten one" {
@@ -83,19 +77,22 @@ test "the step alone makes no jump, and can flatten one" {
 
 test "the adjustment is the one that there would be without a step" {
   schedule = flyers(Terms { minimum: 25, cap: 120, cash_step: 1 })
-  expect bill(schedule, 99) == ([24.75], 0, 25) and bill(schedule, 821) == ([25, 95.13], 0, 120)
-  expect schedule.quote(99).adjustment == Adjustment<Usd> { limit: :minimum, amount: 0.25 }
-  expect schedule.quote(821).adjustment == Adjustment<Usd> { limit: :cap, amount: -0.13 }
+  expect_bill(schedule, 99, Bill { lines: [24.75], adjustment: by_minimum(0.25), total: 25 })
+  expect_bill(schedule, 821, Bill { lines: [25, 95.13], adjustment: by_cap(-0.13), total: 120 })
   expect schedule.quote(819).adjustment is none and schedule.quote(819).cash_rounding == 0.12
 }
 
 test "the step never takes a total past the overall cap" {
   schedule = flyers(Terms { cap: 100.14, cash_step: 0.05 })
-  expect bill(schedule, 905) == ([25, 105.63], -0.04, 100.10)
-  expect schedule.quote(905).adjustment == Adjustment<Usd> { limit: :cap, amount: -30.49 }
+  expect_bill(schedule, 905, Bill {
+    lines: [25, 105.63],
+    adjustment: by_cap(-30.49),
+    cash_rounding: -0.04,
+    total: 100.10,
+  })
 
   // The bands charge 100.13, which is under the cap, but nearest to 100.15.
-  expect bill(schedule, 661) == ([25, 75.13], -0.03, 100.10)
+  expect_bill(schedule, 661, Bill { lines: [25, 75.13], cash_rounding: -0.03, total: 100.10 })
   expect schedule.affordable(100.10) == :unlimited and schedule.affordable(100.09) == :largest(1001)
   expect schedule.break_points() == [BreakPoint<Usd> { first: 661, charged_as: 1000, total: 100 }]
   expect flyers(Terms { cap: 100.04, cash_step: 0.05 }).break_points().is_empty()
@@ -103,15 +100,32 @@ test "the step never takes a total past the overall cap" {
 
 test "nor below the overall minimum" {
   schedule = flyers(Terms { minimum: 10.20, cash_step: 1 })
-  expect bill(schedule, 0) == ([10], 0.80, 11) and bill(schedule, 41) == ([10.25], 0.75, 11)
-  expect schedule.quote(0).adjustment == Adjustment<Usd> { limit: :minimum, amount: 0.20 }
+  expect_bill(schedule, 0, Bill {
+    lines: [10],
+    adjustment: by_minimum(0.20),
+    cash_rounding: 0.80,
+    total: 11,
+  })
+
+  expect_bill(schedule, 41, Bill { lines: [10.25], cash_rounding: 0.75, total: 11 })
   expect schedule.affordable(10.99) == :nothing and schedule.affordable(11) == :largest(45)
 }
 
 test "a limit that isn't a multiple changes nothing where the nearest one is within it" {
   schedule = flyers(Terms { minimum: 10.04, cap: 120.02, cash_step: 0.05 })
-  expect bill(schedule, 0) == ([10], 0.01, 10.05)
-  expect bill(schedule, 905) == ([25, 105.63], -0.02, 120)
+  expect_bill(schedule, 0, Bill {
+    lines: [10],
+    adjustment: by_minimum(0.04),
+    cash_rounding: 0.01,
+    total: 10.05,
+  })
+
+  expect_bill(schedule, 905, Bill {
+    lines: [25, 105.63],
+    adjustment: by_cap(-10.61),
+    cash_rounding: -0.02,
+    total: 120,
+  })
 }
 
 test "keeping a total above the minimum makes no jump" {
@@ -155,21 +169,23 @@ test "any other mistake in such terms is reported first" {
 
 test "a cap that equals the step is accepted" {
   schedule = flyers(Terms { cap: 1, cash_step: 1 })
-  expect bill(schedule, 905) == ([25, 105.63], 0, 1)
-  expect schedule.quote(905).adjustment == Adjustment<Usd> { limit: :cap, amount: -129.63 }
+  expect_bill(schedule, 905, Bill { lines: [25, 105.63], adjustment: by_cap(-129.63), total: 1 })
   expect schedule.affordable(0.99) == :nothing and schedule.affordable(1) == :unlimited
 }
 
 test "a cap that's just short of two steps bills one" {
   schedule = flyers(Terms { cap: 1.99, cash_step: 1 })
-  expect bill(schedule, 905) == ([25, 105.63], -0.99, 1)
-  expect schedule.quote(905).adjustment == Adjustment<Usd> { limit: :cap, amount: -128.64 }
+  expect_bill(schedule, 905, Bill {
+    lines: [25, 105.63],
+    adjustment: by_cap(-128.64),
+    cash_rounding: -0.99,
+    total: 1,
+  })
 }
 
 test "a cap of zero asks for free orders, even with a step" {
   schedule = flyers(Terms { cap: 0, cash_step: 1 })
-  expect bill(schedule, 905) == ([25, 105.63], 0, 0)
-  expect schedule.quote(905).adjustment == Adjustment<Usd> { limit: :cap, amount: -130.63 }
+  expect_bill(schedule, 905, Bill { lines: [25, 105.63], adjustment: by_cap(-130.63), total: 0 })
   expect schedule.affordable(0) == :unlimited
 }
 
@@ -193,7 +209,7 @@ test "a step that's zero or negative is refused" {
 
 test "a step of one cent changes nothing, and nor does having none" {
   terms = each(Terms<Usd> { cash_step: 0.01 }, Terms<Usd> {})
-  expect bill(flyers(terms), 905) == ([25, 105.63], 0, 130.63)
+  expect_bill(flyers(terms), 905, Bill { lines: [25, 105.63], total: 130.63 })
 }
 
 // The largest amount of money is 92,233,720,368,547,758.07.

@@ -1,5 +1,6 @@
 // The overall minimum and cap.
-import tiers { Adjustment, Band, Cliff, Schedule, Terms, TermsError }
+import tiers { Band, Cliff, Schedule, Terms, TermsError }
+import ./bills { Bill, by_cap, by_minimum, expect_bill }
 import ./price_lists { Usd, flyers }
 
 // Sales are counted in cents.
@@ -12,22 +13,26 @@ fn commission() -> Schedule<Usd> {
   Schedule<Usd>.new(bands, per: 100).with_terms(Terms { minimum: 25, cap: 500 })
 }
 
-fn expect_commission(sales: Int, lines: List<Usd>, adjustment: Adjustment<Usd>?, total: Usd) {
-  quote = commission().quote(sales)
-  expect quote.lines.map(line => line.amount) == lines and quote.adjustment == adjustment
-  expect quote.total == total and commission().total(sales) == total
-}
-
 test "a rounded total below the overall minimum is raised to it, even for 0" {
-  expect_commission(0, [0], Adjustment { limit: :minimum, amount: 25 }, 25)
-  expect_commission(50_000, [10], Adjustment { limit: :minimum, amount: 15 }, 25)
-  expect_commission(124_974, [24.99], Adjustment { limit: :minimum, amount: 0.01 }, 25)
-  expect_commission(124_975, [25], none, 25)
+  expect_bill(commission(), 0, Bill { lines: [0], adjustment: by_minimum(25), total: 25 })
+  expect_bill(commission(), 50_000, Bill { lines: [10], adjustment: by_minimum(15), total: 25 })
+  expect_bill(commission(), 124_974, Bill {
+    lines: [24.99],
+    adjustment: by_minimum(0.01),
+    total: 25,
+  })
+
+  expect_bill(commission(), 124_975, Bill { lines: [25], total: 25 })
 }
 
 test "a rounded total above the overall cap is lowered to it" {
-  expect_commission(4_000_049, [200, 300], none, 500)
-  expect_commission(6_000_000, [200, 500], Adjustment { limit: :cap, amount: -200 }, 500)
+  expect_bill(commission(), 4_000_049, Bill { lines: [200, 300], total: 500 })
+  expect_bill(commission(), 6_000_000, Bill {
+    lines: [200, 500],
+    adjustment: by_cap(-200),
+    total: 500,
+  })
+
   expect commission().extra(0, 6_000_000) == 475
 }
 
