@@ -27,7 +27,7 @@ test "extra amounts and cliffs go by the stepped prices" {
   ]
 }
 
-test "so do budgets and break points" {
+test "budgets and break points go by the stepped prices" {
   schedule = flyers(Terms { cash_step: 1 })
   expect schedule.total(41) == 10 and schedule.total(42) == 11
   expect schedule.affordable(each(100, 100.99)) == :largest(1008)
@@ -35,14 +35,14 @@ test "so do budgets and break points" {
   expect schedule.break_points() == [BreakPoint<Usd> { first: 664, charged_as: 1000, total: 100 }]
 }
 
-test "so does best price, which doesn't move an order that the step makes a tie" {
+test "best price doesn't move an order that the step makes a tie" {
   schedule = flyers(Terms { cash_step: 1, best_price: true })
   expect_bill(schedule, 663, Bill { lines: [25, 75.38], cash_rounding: -0.38, total: 100 })
   expect_bill(schedule, 664, Bill { moved_to: 1000, lines: [100], total: 100 })
   expect schedule.cliffs() == [Cliff<Usd> { kind: :jump, quantity: 100, before: 25, after: 30 }]
 }
 
-test "halfway goes up, whatever the schedule's rounding mode" {
+test "half a step goes up, whatever the schedule's rounding mode" {
   schedule = one_band(cent_each, each(Round.all)).with_terms(Terms { cash_step: 0.10 })
   expect [4, 5, 25].map(quantity => schedule.total(quantity)) == [0, 0.10, 0.30]
   expect schedule.cliffs().is_empty()
@@ -98,7 +98,7 @@ test "the step never takes a total past the overall cap" {
   expect flyers(Terms { cap: 100.04, cash_step: 0.05 }).break_points().is_empty()
 }
 
-test "nor below the overall minimum" {
+test "the step never takes a total below the overall minimum" {
   schedule = flyers(Terms { minimum: 10.20, cash_step: 1 })
   expect_bill(schedule, 0, Bill {
     lines: [10],
@@ -159,7 +159,7 @@ test "a cap that's above zero but below the step is refused" {
   expect "{TermsError.overall_cap_below_cash_step}" == "the overall cap is below the cash step"
 }
 
-test "any other mistake in such terms is reported first" {
+test "other mistakes in the limits are reported before a cap that's below the step" {
   terms = Terms<Usd> { cap: 0.99, cash_step: 1 }
   expect flyers(Terms { ..terms, minimum: 0.50 }) fails :cash_step_misses_limits
   expect flyers(Terms { ..terms, minimum: 1 }) fails :overall_minimum_above_cap
@@ -223,7 +223,7 @@ test "a total that the step rounds up to more than money can hold is refused" {
   expect schedule.affordable(Usd.units(most)) == :largest(most - 3)
 }
 
-test "so are terms that would give a cliff such a total" {
+test "terms are refused if the step rounds a boundary's total up to more than money can hold" {
   dear = Band<Usd> { basis: :whole_quantity, flat: Usd.units(most) }
   free = Band<Usd> { basis: :whole_quantity }
   (low, high) = each((dear, free), (free, dear))

@@ -25,7 +25,7 @@ test "units that each cost less than a cent add up to their total" {
   expect paid == 4
 }
 
-test "both quantities have to be in a band" {
+test "an extra amount needs both of its quantities to be in a band" {
   schedule = bulk_discount()
   expect schedule.extra(-1, 5) fails :negative
   expect schedule.extra(5, -6) fails :negative

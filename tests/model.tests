@@ -275,7 +275,7 @@ fn SmallTerms.terms(self, best_price: Bool) -> Terms<Usd> {
   Terms { minimum: Usd.units(@minimum), cap, best_price }
 }
 
-test "so does a small schedule with terms" (
+test "a small schedule with terms agrees with the model" (
   first: SmallBand,
   rest: List<SmallBand>,
   per: SmallPer,
@@ -288,7 +288,7 @@ test "so does a small schedule with terms" (
 
 type SmallStep = Int where 1 <= it <= 12
 
-test "so does one with a cash step, which makes no cliff of its own" (
+test "a small schedule with a cash step agrees with the model, and the step makes no cliff" (
   first: SmallBand,
   rest: List<SmallBand>,
   per: SmallPer,
@@ -376,7 +376,11 @@ test "huge numbers agree with the model, or are refused because money can't hold
   }
 }
 
-test "so do huge numbers with terms" (large: LargeCase, minimum: Natural, cap: Natural?) {
+test "huge numbers with terms agree with the model, or are refused" (
+  large: LargeCase,
+  minimum: Natural,
+  cap: Natural?,
+) {
   terms = Terms<Usd> {
     minimum: Usd.units(minimum),
     cap: cap.map(n => Usd.units(max(n, minimum))),
@@ -388,7 +392,7 @@ test "so do huge numbers with terms" (large: LargeCase, minimum: Natural, cap: N
 
 type Positive = Int where it >= 1
 
-test "so do huge numbers with a cash step" (
+test "huge numbers with a cash step agree with the model, or are refused" (
   large: LargeCase,
   minimum: Natural,
   cap: Natural?,
@@ -492,7 +496,7 @@ test "a schedule can have a hundred thousand bands" {
   }
 }
 
-test "best price is as fast on a hundred thousand bands" {
+test "best price is fast on a hundred thousand bands" {
   // Each band costs less than the one before it, so every order is moved to the last.
   count = 100_000
   bands = List.filled_by(count, at => Band<Usd> {
@@ -512,7 +516,7 @@ test "best price is as fast on a hundred thousand bands" {
   }
 }
 
-test "so is a cash step" {
+test "a cash step is fast on a hundred thousand bands" {
   // The same falling prices, of which the last 149 all come to 1.00.
   count = 100_000
   bands = List.filled_by(count, at => Band<Usd> {

@@ -90,7 +90,7 @@ test "a total that money can't hold is refused" {
   expect schedule.total(Int.max_value()) fails :too_large
 }
 
-test "so is a schedule with such a total at a boundary" {
+test "a schedule is refused if money can't hold a total at one of its boundaries" {
   dear = Band<Usd> { basis: :whole_quantity, rate: 1000 }
   free = Band<Usd> { basis: :whole_quantity }
   expect Schedule<Usd>.new([Band { ..dear, up_to: 1 << 60 }, free]) fails :total_too_large(0)
