@@ -3,6 +3,7 @@
 import big { Integer }
 import tiers {
   Adjustment, Affordable, Band, Basis, BreakPoint, Cliff, Limit, Line, Rate, Schedule, Terms,
+  TermsError,
 }
 import ./price_lists { Bitcoin, Dinar, Nano, Usd, Yen }
 
@@ -89,14 +90,19 @@ fn Model.price(self, exact: Integer) -> Money? {
   panic("some multiple is within the limits")
 }
 
-fn Model.has_no_cash_total(self) -> Bool {
-  step = @terms.cash_step else return false
-  cap = @terms.cap else return false
-  i128(@terms.minimum.units.ceil_div(step.units)) * step.units > cap.units
-}
+// Returns why the cash step has to be refused, if it does. The bands and the overall limits are
+// taken to be sound, and the step to be positive.
+fn Model.cash_step_refusal(self) -> TermsError? {
+  step = try @terms.cash_step
+  if @terms.cap is some(cap) {
+    lowest_multiple = i128(@terms.minimum.units.ceil_div(step.units)) * step.units
+    if lowest_multiple > cap.units { return :cash_step_misses_limits }
+    if cap > 0 and cap < step { return :overall_cap_below_cash_step }
+  }
 
-fn Model.has_cap_below_step(self) -> Bool {
-  @terms.cap is some(cap) and @terms.cash_step is some(step) and cap > 0 and cap < step
+  boundaries = @bands[..@bands.size - 1].filter_map(band => band.up_to)
+  is_too_large = boundaries.any(end => @own_price(end) is none or @own_price(end + 1) is none)
+  if is_too_large { :cash_total_too_large } else { none }
 }
 
 // A schedule with no end has too many quantities to try, so there this tries each band's first.
@@ -299,13 +305,8 @@ test "a small schedule with a cash step agrees with the model, and the step make
   plain = small_model<Usd>([first] + rest.first_items(5), per, rounding)
   terms = small.terms(each(true, false))
   model = Model { ..plain, terms: Terms { ..terms, cash_step: Usd.units(step) } }
-  if model.has_no_cash_total() {
-    expect model.schedule() fails :cash_step_misses_limits
-    return
-  }
-
-  if model.has_cap_below_step() {
-    expect model.schedule() fails :overall_cap_below_cash_step
+  if model.cash_step_refusal() is some(refusal) {
+    expect model.schedule() fails TermsError(error) and error == refusal
     return
   }
 
@@ -417,18 +418,8 @@ fn expect_same_or_refused<Money: Decimal>(large: LargeCase, terms: Terms<Money> 
     return
   }
 
-  if model.has_no_cash_total() {
-    expect model.schedule() fails :cash_step_misses_limits
-    return
-  }
-
-  if model.has_cap_below_step() {
-    expect model.schedule() fails :overall_cap_below_cash_step
-    return
-  }
-
-  if model.own_price(boundary) is none or model.own_price(boundary + 1) is none {
-    expect model.schedule() fails :cash_total_too_large
+  if model.cash_step_refusal() is some(refusal) {
+    expect model.schedule() fails TermsError(error) and error == refusal
     return
   }
 
