@@ -125,4 +125,4 @@ No rule depends on a check at run time, apart from the refusals above.
 - The defaults for `per`, `rounding`, and the fields of `Band` and `Terms`.
 - Speed, on a schedule of 100,000 bands.
 
-tests/model.tests also compares totals, quotes, extra amounts, budgets, cliffs and break points with a plain model that uses integers of any size, on money with 0, 2, 3, 8 and 9 places, and with terms, including a cash step, on money with 2. rounding.tests compares the rounding with the standard library's.
+tests/comparisons.tests also compares totals, quotes, extra amounts, budgets, cliffs and break points with a plain model that uses integers of any size, on money with 0, 2, 3, 8 and 9 places, and with terms, including a cash step, on money with 2. rounding.tests compares the rounding with the standard library's.
