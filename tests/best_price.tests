@@ -1,6 +1,6 @@
-import tiers { Adjustment, Band, Cliff, Line, Quote, Schedule, Terms }
-import ./bills { Bill, expect_bill }
-import ./price_lists { Usd, flyers, freight }
+import tiers { Adjustment, Band, BreakPoint, Cliff, Line, Quote, Schedule, Terms }
+import ./bills { Bill, by_minimum, expect_bill }
+import ./price_lists { Usd, flyer_bands, flyers, freight }
 
 const best = Terms<Usd> { best_price: true }
 
@@ -86,4 +86,18 @@ test "an order can be moved to the largest Int" {
     lines: [1],
     total: 1,
   })
+}
+
+test "an order can be moved into a band with no prices" {
+  plain = Schedule<Usd>.new([flyer_bands[0], flyer_bands[1], Band { basis: :whole_quantity }])
+  free = plain.with_terms(best)
+  expect free.quote(905)
+    == Quote<Usd> { charged_as: 1000, lines: [Line { band: 2, units: 1000, amount: 0 }], total: 0 }
+
+  expect free.break_points() == [BreakPoint<Usd> { first: 0, charged_as: 1000, total: 0 }]
+
+  raised = plain.with_terms(Terms { minimum: 25, best_price: true })
+  bill = Bill { moved_to: 1000, lines: [0], adjustment: by_minimum(25), total: 25 }
+  expect_bill(raised, 905, bill)
+  expect raised.break_points() == [BreakPoint<Usd> { first: 101, charged_as: 1000, total: 25 }]
 }

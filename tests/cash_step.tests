@@ -75,6 +75,33 @@ test "the step alone makes no jump, and can flatten one" {
   expect smooth.with_terms(Terms { cash_step: 0.05 }).cliffs().is_empty()
 }
 
+test "a flat part that the step hides at its boundary makes no cliff, there or later" {
+  plain = Schedule<Usd>.new([
+    Band { basis: :graduated, up_to: 10, rate: 1 },
+    Band { basis: :graduated, rate: 0.01, flat: 2.40 },
+  ])
+
+  expect plain.cliffs() == [Cliff<Usd> { kind: :jump, quantity: 10, before: 10, after: 12.41 }]
+
+  schedule = plain.with_terms(Terms { cash_step: 5 })
+  expect schedule.cliffs().is_empty()
+  expect [10, 11, 19, 20].map(quantity => schedule.total(quantity)) == [10, 10, 10, 15]
+}
+
+test "the step can take a total past a band's own cap" {
+  band = Band<Usd> { basis: :graduated, rate: 1, cap: 9.50 }
+  schedule = one_band(band).with_terms(Terms { cash_step: 1 })
+  expect schedule.quote(20) == Quote<Usd> {
+    charged_as: 20,
+    lines: [Line { band: 0, units: 20, amount: 9.50, limit: :cap }],
+    adjustment: none,
+    cash_rounding: 0.50,
+    total: 10,
+  }
+
+  expect schedule.affordable(9.50) == :largest(9) and schedule.affordable(10) == :unlimited
+}
+
 test "the adjustment is the one that there would be without a step" {
   schedule = flyers(Terms { minimum: 25, cap: 120, cash_step: 1 })
   expect_bill(schedule, 99, Bill { lines: [24.75], adjustment: by_minimum(0.25), total: 25 })
@@ -205,6 +232,14 @@ test "a cap has to reach the step in money with no decimal places too" {
 test "a step that's zero or negative is refused" {
   expect flyers(Terms { cash_step: each(0, -0.05) }) fails :cash_step_not_positive
   expect "{TermsError.cash_step_not_positive}" == "the cash step can't be zero or negative"
+}
+
+test "mistakes in the limits are reported in order, and before a step of zero" {
+  terms = Terms<Usd> { cash_step: 0 }
+  expect flyers(Terms { ..terms, minimum: -1, cap: -2 }) fails :negative_overall_minimum
+  expect flyers(Terms { ..terms, minimum: 3, cap: -2 }) fails :negative_overall_cap
+  expect flyers(Terms { ..terms, minimum: 3, cap: 2 }) fails :overall_minimum_above_cap
+  expect flyers(Terms { ..terms, minimum: 1, cap: 2 }) fails :cash_step_not_positive
 }
 
 test "a step of one cent changes nothing, and nor does having none" {

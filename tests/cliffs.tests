@@ -53,3 +53,13 @@ test "cliffs are in order, and the last band's end isn't one" {
     Cliff { kind: :fall, quantity: 9, before: 5, after: 4.99 },
   ]
 }
+
+test "a flat part is no jump if its band's cap is no more than one unit's rate" {
+  low = Band<Usd> { basis: :graduated, up_to: 10, rate: 0.01 }
+  high = Band<Usd> { basis: :graduated, rate: 100, flat: 50, cap: 100 }
+  schedule = Schedule<Usd>.new([low, high])
+  expect schedule.total(10) == 0.10 and schedule.total(11) == 100.10
+  expect schedule.cliffs().is_empty()
+  expect Schedule<Usd>.new([low, Band { ..high, cap: 100.01 }]).cliffs()
+    == [Cliff<Usd> { kind: :jump, quantity: 10, before: 0.10, after: 100.11 }]
+}

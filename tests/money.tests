@@ -1,5 +1,5 @@
 // Every call, on money that doesn't have two decimal places. The amounts were worked out by hand.
-import tiers { Band, Cliff, Line, Quote, Schedule }
+import tiers { Adjustment, Band, BreakPoint, Cliff, Line, Quote, Schedule, Terms }
 import ./price_lists { Dinar, Yen }
 
 fn in_yen() -> Schedule<Yen> {
@@ -40,6 +40,33 @@ test "cliffs in yen" {
   ]
 }
 
+test "an overall minimum, a cash step and best price in yen" {
+  bands: List<Band<Yen>> = [
+    Band { basis: :graduated, up_to: 10, rate: 120 },
+    Band { basis: :whole_quantity, rate: 95 },
+  ]
+
+  terms = Terms<Yen> { minimum: 300, cash_step: 10, best_price: true }
+  schedule = Schedule<Yen>.new(bands).with_terms(terms)
+  expect schedule.quote(2) == Quote<Yen> {
+    charged_as: 2,
+    lines: [Line { band: 0, units: 2, amount: 240 }],
+    adjustment: Adjustment { limit: :minimum, amount: 60 },
+    total: 300,
+  }
+
+  expect schedule.quote(9) == Quote<Yen> {
+    charged_as: 11,
+    lines: [Line { band: 1, units: 11, amount: 1045 }],
+    cash_rounding: 5,
+    total: 1050,
+  }
+
+  expect schedule.break_points() == [BreakPoint<Yen> { first: 9, charged_as: 11, total: 1050 }]
+  expect schedule.cliffs().is_empty()
+  expect schedule.affordable(1049) == :largest(8) and schedule.affordable(1050) == :largest(11)
+}
+
 fn in_dinars() -> Schedule<Dinar> {
   Schedule<Dinar>.new([
     Band { basis: :graduated, up_to: 11, rate: 0.0125 },
@@ -75,4 +102,25 @@ test "cliffs in dinars can be smaller than a hundredth" {
     Cliff<Dinar> { kind: :jump, quantity: 11, before: 0.138, after: 0.149 },
     Cliff { kind: :fall, quantity: 50, before: 0.471, after: 0.469 },
   ]
+}
+
+test "an overall cap and a cash step in dinars" {
+  plain = Schedule<Dinar>.new([Band { basis: :graduated, rate: 0.0125 }])
+  schedule = plain.with_terms(Terms { cap: 1.003, cash_step: 0.005 })
+  expect schedule.quote(3) == Quote<Dinar> {
+    charged_as: 3,
+    lines: [Line { band: 0, units: 3, amount: 0.038 }],
+    cash_rounding: 0.002,
+    total: 0.040,
+  }
+
+  expect schedule.quote(100) == Quote<Dinar> {
+    charged_as: 100,
+    lines: [Line { band: 0, units: 100, amount: 1.250 }],
+    adjustment: Adjustment { limit: :cap, amount: -0.247 },
+    cash_rounding: -0.003,
+    total: 1,
+  }
+
+  expect schedule.affordable(0.999) == :largest(79) and schedule.affordable(1) == :unlimited
 }

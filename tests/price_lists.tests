@@ -11,14 +11,14 @@ pub fn one_band(band: Band<Usd>, rounding: Round = :half_up) -> Schedule<Usd> {
   Schedule<Usd>.new([band], rounding: rounding)
 }
 
-pub fn flyers(terms: Terms<Usd>) -> Schedule<Usd> {
-  bands: List<Band<Usd>> = [
-    Band { basis: :graduated, up_to: 100, rate: 0.25, minimum: 10 },
-    Band { basis: :graduated, up_to: 999, rate: 0.125, flat: 5 },
-    Band { basis: :whole_quantity, rate: 0.06, flat: 40 },
-  ]
+pub const flyer_bands: List<Band<Usd>> = [
+  Band { basis: :graduated, up_to: 100, rate: 0.25, minimum: 10 },
+  Band { basis: :graduated, up_to: 999, rate: 0.125, flat: 5 },
+  Band { basis: :whole_quantity, rate: 0.06, flat: 40 },
+]
 
-  Schedule<Usd>.new(bands).with_terms(terms)
+pub fn flyers(terms: Terms<Usd>) -> Schedule<Usd> {
+  Schedule<Usd>.new(flyer_bands).with_terms(terms)
 }
 
 pub fn freight(terms: Terms<Usd>) -> Schedule<Usd> {
