@@ -48,7 +48,7 @@ ScheduleError is Shown {
   }
 }
 
-fn in_coins<Money: Decimal>(band: Band<Money>) -> Band<Int> {
+fn band_in_coins<Money: Decimal>(band: Band<Money>) -> Band<Int> {
   Band {
     basis: band.basis,
     up_to: band.up_to,

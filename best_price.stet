@@ -33,7 +33,7 @@ spec fn Ladder.is_best_after(self, terms: Terms<Int>, at: Int, deal: Deal) -> Bo
 fn Ladder.best_deal(self, terms: Terms<Int>, at: Size, quantity: Int, later: Deal?) -> Deal {
   proved require are_sound_terms(terms) and holds(@bands, at, quantity)
 
-  price = @price_in(terms, at, quantity)
+  price = @own_price_in_band(terms, at, quantity)
   if later is some(deal) and deal.price < price { deal } else { Deal { quantity, price } }
 }
 

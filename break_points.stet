@@ -53,7 +53,7 @@ fn Ladder.break_points(self, terms: Terms<Int>) -> List<BreakPoint<Int>> {
     }
 
     proof price_is_in_range(self, terms, deal.quantity)
-    if @first_dearer(terms, at, Int(deal.price)) is some(first) {
+    if @first_dearer_quantity(terms, at, Int(deal.price)) is some(first) {
       proof cheapest_in_band(self, terms, at, first)
       proof starts_a_stretch(self, terms, first)
       points.push(BreakPoint { first, charged_as: deal.quantity, total: Int(deal.price) })
@@ -77,7 +77,7 @@ spec fn Ladder.is_latest(self, terms: Terms<Int>, last: BreakPoint<Int>?, start:
 }
 
 // Returns the first quantity in a band whose own price is more than another own price.
-fn Ladder.first_dearer(self, terms: Terms<Int>, at: Size, price: Coins) -> Int? {
+fn Ladder.first_dearer_quantity(self, terms: Terms<Int>, at: Size, price: Coins) -> Int? {
   proved require are_sound_terms(terms) and at < @bands.size
   proved require price >= in_cash(terms, terms.minimum)
   claim if result is some(first) { holds(@bands, at, first) }
@@ -95,24 +95,24 @@ fn Ladder.first_dearer(self, terms: Terms<Int>, at: Size, price: Coins) -> Int? 
     price_never_falls(self, terms, at, quantity, end_of(@bands[at]))
   }
 
-  if @price_in(terms, at, @bands[at].last()) <= price { return none }
+  if @own_price_in_band(terms, at, @bands[at].last()) <= price { return none }
 
   // So `price` is below any cap, and an own price is above it just when the bands' total is above
   // `coins`.
   proof price_is_in_range(self, terms, end_of(@bands[at]))
-  coins = most_before_step(terms, price)
-  most = @rounding.most_within(coins)
+  coins = most_coins_before_step(terms, price)
+  most_ticks = @rounding.most_ticks_within(coins)
   prove every quantity: Int {
     if holds(@bands, at, quantity) {
       (@own_price(terms, quantity) > price)
-        == (exact_in(@bands, @rounding.scale, at, quantity) > most)
+        == (exact_in_band(@bands, @rounding.scale, at, quantity) > most_ticks)
     }
   } by {
-    splits_at(@rounding, coins, most, @exact(quantity))
+    splits_at(@rounding, coins, most_ticks, @exact(quantity))
     splits_in_cash(terms, price, @subtotal(quantity))
   }
 
-  largest = @largest_in(at, most) else return @first_in(at)
+  largest = @largest_quantity_in_band(at, most_ticks) else return @first_in(at)
   largest + 1
 }
 

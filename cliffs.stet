@@ -82,7 +82,7 @@ fn Tariff.cliff_before(self, band: Size) -> Cliff<Int>? {
   proof limits_round_alike(@ladder, @terms, @charged_as(quantity), @ladder.bands[band].rate.units)
 
   // Nor is what the cash step alone adds.
-  explained = price_for(@terms, at_plain_rate)
+  explained = own_price_of_subtotal(@terms, at_plain_rate)
   proof cash_keeps_to_limits(@terms, at_plain_rate)
   prove (after > explained) == (after > in_cash(@terms, at_plain_rate))
   if after > explained { Cliff { kind: :jump, quantity, before, after } } else { none }

@@ -21,7 +21,7 @@ spec fn carried_into(bands: [Band<Int>], scale: Int, at: Int) -> Int {
   require 0 <= at < bands.size
 
   if at == 0 or bands[at].basis is :whole_quantity { return 0 }
-  exact_in(bands, scale, at - 1, end_of(bands[at - 1]))
+  exact_in_band(bands, scale, at - 1, end_of(bands[at - 1]))
 }
 
 // Why a quantity was refused. `beyond_last_band` holds the largest quantity that has a band.
@@ -88,7 +88,7 @@ fn exact_total(
 ) -> Ticks {
   proved require are_sound(bands) and holds(bands, at, quantity)
   proved require carried == carried_into(bands, scale, at)
-  claim result == exact_in(bands, scale, at, quantity)
+  claim result == exact_in_band(bands, scale, at, quantity)
 
   carried + charge(bands[at], quantity - units_before(bands, at), scale)
 }
@@ -122,7 +122,7 @@ fn Ladder.band_of(self, quantity: Int) -> Size fails QuantityError {
 
 fn Ladder.ticks_for(self, at: Size, quantity: Int) -> Ticks {
   proved require holds(@bands, at, quantity)
-  claim result == exact_in(@bands, @rounding.scale, at, quantity)
+  claim result == exact_in_band(@bands, @rounding.scale, at, quantity)
 
   exact_total(@bands, @rounding.scale, at, @carried[at], quantity)
 }

@@ -45,32 +45,32 @@ spec fn charge_of(band: Band<Int>, units: Int, scale: Int) -> Int {
 }
 
 // The exact total for a quantity that's in the band at this index.
-spec fn exact_in(bands: [Band<Int>], scale: Int, at: Int, quantity: Int) -> Int {
+spec fn exact_in_band(bands: [Band<Int>], scale: Int, at: Int, quantity: Int) -> Int {
   require 0 <= at < bands.size
   decreases at
 
   if at == 0 or bands[at].basis is :whole_quantity { return charge_of(bands[at], quantity, scale) }
   boundary = end_of(bands[at - 1])
-  exact_in(bands, scale, at - 1, boundary) + charge_of(bands[at], quantity - boundary, scale)
+  exact_in_band(bands, scale, at - 1, boundary) + charge_of(bands[at], quantity - boundary, scale)
 }
 
 // The same total, rounded to coins.
-spec fn billed_in(bands: [Band<Int>], rounding: Rounding, at: Int, quantity: Int) -> Int {
+spec fn subtotal_in_band(bands: [Band<Int>], rounding: Rounding, at: Int, quantity: Int) -> Int {
   require 0 <= at < bands.size
 
-  rounding.rounded(exact_in(bands, rounding.scale, at, quantity))
+  rounding.rounded(exact_in_band(bands, rounding.scale, at, quantity))
 }
 
 // Whether money can hold the totals on both sides of the boundary before this band.
 spec fn boundary_fits(bands: [Band<Int>], rounding: Rounding, at: Int) -> Bool {
   require 1 <= at < bands.size
 
-  billed_in(bands, rounding, at - 1, end_of(bands[at - 1])) <= Int.max_value()
-    and billed_in(bands, rounding, at, start_of(bands, at)) <= Int.max_value()
+  subtotal_in_band(bands, rounding, at - 1, end_of(bands[at - 1])) <= Int.max_value()
+    and subtotal_in_band(bands, rounding, at, start_of(bands, at)) <= Int.max_value()
 }
 
 // The user's bands, with their money counted in coins.
-spec fn as_coins<Money: Decimal>(bands: [Band<Money>]) -> [Band<Int>] {
+spec fn bands_as_coins<Money: Decimal>(bands: [Band<Money>]) -> [Band<Int>] {
   bands.map(band => Band<Int> {
     basis: band.basis,
     up_to: band.up_to,
@@ -141,9 +141,9 @@ spec fn is_well_preceded(bands: [Band<Int>], at: Int) -> Bool {
 spec fn band_fits(bands: [Band<Int>], rounding: Rounding, at: Int) -> Bool {
   require 0 <= at < bands.size
 
-  (at == 0 or billed_in(bands, rounding, at, start_of(bands, at)) <= Int.max_value())
+  (at == 0 or subtotal_in_band(bands, rounding, at, start_of(bands, at)) <= Int.max_value())
     and (at == bands.size - 1
-      or billed_in(bands, rounding, at, end_of(bands[at])) <= Int.max_value())
+      or subtotal_in_band(bands, rounding, at, end_of(bands[at])) <= Int.max_value())
 }
 
 // The first band that doesn't end before a quantity, or else the last one.
@@ -156,7 +156,7 @@ spec fn Ladder.band_at(self, quantity: Int) -> Int {
 
 // The exact total for a quantity.
 spec fn Ladder.exact(self, quantity: Int) -> Int {
-  exact_in(@bands, @rounding.scale, @band_at(quantity), quantity)
+  exact_in_band(@bands, @rounding.scale, @band_at(quantity), quantity)
 }
 
 // The bands' total for a quantity: its exact total, rounded once.
@@ -308,7 +308,7 @@ spec fn Tariff.can_bill(self, quantity: Int) -> Bool {
 }
 
 // Whether an error gives a true reason to refuse a quantity. One that no Int can hold is too large.
-spec fn Tariff.is_wrong_with(self, error: QuantityError, quantity: Int) -> Bool {
+spec fn Tariff.is_wrong_with_quantity(self, error: QuantityError, quantity: Int) -> Bool {
   if error is not :too_large { return @ladder.is_outside(error, quantity) }
   quantity > Int.max_value()
     or (covers(@ladder.bands, quantity) and @billed(quantity) > Int.max_value())
@@ -330,7 +330,7 @@ spec fn Tariff.is_wrong_with_quote(self, error: QuantityError, quantity: Int) ->
 spec fn Ladder.is_outside(self, error: QuantityError, quantity: Int) -> Bool {
   match error {
     :negative => quantity < 0
-    :beyond_last_band(last) => last == end_of(@bands[@bands.size - 1]) and quantity > last
+    :beyond_last_band(last) => last == @end() and quantity > last
     :too_large => false
   }
 }

@@ -172,7 +172,7 @@ fn Ladder.line(self, band: Size, through: Int, bias: Int) -> Line<Int> {
 spec fn Ladder.running_total(self, band: Int, through: Int, bias: Int) -> Int {
   require 0 <= band < @bands.size
 
-  (exact_in(@bands, @rounding.scale, band, through) + bias) / @rounding.scale
+  (exact_in_band(@bands, @rounding.scale, band, through) + bias) / @rounding.scale
 }
 
 fn limit_on(band: Band<Int>, units: Int, scale: Scale) -> Limit? {

@@ -55,7 +55,7 @@ pub fn Rounding.bias(self, exact: Ticks) -> Int {
 }
 
 // Returns the largest exact amount that rounds to no more than this many coins.
-pub fn Rounding.most_within(self, coins: ManyCoins) -> Ticks {
+pub fn Rounding.most_ticks_within(self, coins: ManyCoins) -> Ticks {
   claim @rounded(result) <= coins < @rounded(result + 1)
 
   // Only a half can round either way, so its bias is the one that decides.
@@ -68,8 +68,11 @@ pub proof fn more_never_rounds_to_less(rounding: Rounding, low: Int, high: Int) 
   claim rounding.rounded(low) <= rounding.rounded(high)
 }
 
-// What `most_within` returns divides the amounts that are within some coins from those that aren't.
-pub proof fn splits_at(rounding: Rounding, coins: Int, most: Int, exact: Int) {
-  require most >= 0 and exact >= 0 and rounding.rounded(most) <= coins < rounding.rounded(most + 1)
-  claim (rounding.rounded(exact) <= coins) == (exact <= most)
+// What `most_ticks_within` returns divides the amounts that are within some coins from those that
+// aren't.
+pub proof fn splits_at(rounding: Rounding, coins: Int, most_ticks: Int, exact: Int) {
+  require most_ticks >= 0
+    and exact >= 0
+    and rounding.rounded(most_ticks) <= coins < rounding.rounded(most_ticks + 1)
+  claim (rounding.rounded(exact) <= coins) == (exact <= most_ticks)
 }

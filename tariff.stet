@@ -32,26 +32,26 @@ fn Ladder.has_room_for(self, terms: Terms<Int>) -> Bool {
   var largest: Ticks = 0
   for at in 1..@bands.size {
     invariant at > 1 or largest == 0
-    invariant (at == 1 or @price_at(terms, largest) <= Int.max_value())
+    invariant (at == 1 or @own_price_of_ticks(terms, largest) <= Int.max_value())
       == every done in 1..at { @prices_fit(terms, done) }
 
     boundary = @bands[at - 1].last()
     dearer = max(@ticks_for(at - 1, boundary), @ticks_for(at, boundary + 1))
     proof larger_has_higher_price(self, terms, @exact(boundary), @exact(boundary + 1))
     proof larger_has_higher_price(self, terms, largest, dearer)
-    prove @prices_fit(terms, at) == (@price_at(terms, dearer) <= Int.max_value())
+    prove @prices_fit(terms, at) == (@own_price_of_ticks(terms, dearer) <= Int.max_value())
     largest = max(largest, dearer)
   }
 
-  price_for(terms, @rounding.round(largest)) <= Int.max_value()
+  own_price_of_subtotal(terms, @rounding.round(largest)) <= Int.max_value()
 }
 
 // Returns the own price of a quantity in this band, which may be too many coins for an Int.
-fn Ladder.price_in(self, terms: Terms<Int>, at: Size, quantity: Int) -> i128 {
+fn Ladder.own_price_in_band(self, terms: Terms<Int>, at: Size, quantity: Int) -> i128 {
   proved require are_sound_terms(terms) and holds(@bands, at, quantity)
   claim result == @own_price(terms, quantity)
 
-  price_for(terms, @rounding.round(@ticks_for(at, quantity)))
+  own_price_of_subtotal(terms, @rounding.round(@ticks_for(at, quantity)))
 }
 
 // Returns what a quantity in this band is charged as.
@@ -65,7 +65,7 @@ fn Tariff.deal_for(self, at: Size, quantity: Int) -> Deal {
 
 fn Tariff.total(self, quantity: Int) -> Coins fails QuantityError {
   claim succeeds == @can_bill(quantity)
-  claim if fails error { @is_wrong_with(error, quantity) }
+  claim if fails error { @is_wrong_with_quantity(error, quantity) }
   claim if succeeds { result == @billed(quantity) }
 
   Coins.of(@deal_for(@ladder.band_of(quantity), quantity).price) else fail :too_large
@@ -74,7 +74,7 @@ fn Tariff.total(self, quantity: Int) -> Coins fails QuantityError {
 fn Tariff.extra(self, quantity: Int, added: Int) -> Int fails QuantityError {
   claim succeeds == (@can_bill(quantity) and @can_bill(quantity + added))
   claim if fails error {
-    @is_wrong_with(error, quantity) or @is_wrong_with(error, quantity + added)
+    @is_wrong_with_quantity(error, quantity) or @is_wrong_with_quantity(error, quantity + added)
   }
 
   claim if succeeds { result == @billed(quantity + added) - @billed(quantity) }
@@ -92,7 +92,7 @@ proof fn price_is_in_range(ladder: Ladder, terms: Terms<Int>, quantity: Int) {
 }
 
 // The own price that an exact total comes to.
-spec fn Ladder.price_at(self, terms: Terms<Int>, exact: Int) -> Int {
+spec fn Ladder.own_price_of_ticks(self, terms: Terms<Int>, exact: Int) -> Int {
   in_cash(terms, limited(terms, @rounding.rounded(exact), 1))
 }
 
@@ -102,5 +102,5 @@ proof fn larger_has_higher_price(ladder: Ladder, terms: Terms<Int>, one: Int, ot
 
   require are_sound_terms(terms) and low >= 0
 
-  claim ladder.price_at(terms, low) <= ladder.price_at(terms, high)
+  claim ladder.own_price_of_ticks(terms, low) <= ladder.own_price_of_ticks(terms, high)
 }

@@ -69,7 +69,7 @@ fn apply_limits(terms: Terms<Int>, amount: i128, scale: Scale = 1) -> i128 {
 }
 
 // Turns the bands' rounded total into an own price.
-fn price_for(terms: Terms<Int>, subtotal: Ticks) -> i128 {
+fn own_price_of_subtotal(terms: Terms<Int>, subtotal: Ticks) -> i128 {
   proved require are_sound_terms(terms)
   claim result == in_cash(terms, limited(terms, subtotal, 1))
 
@@ -83,15 +83,15 @@ fn price_for(terms: Terms<Int>, subtotal: Ticks) -> i128 {
 }
 
 // Returns the most coins that the cash step rounds to no more than `price`, limits aside.
-fn most_before_step(terms: Terms<Int>, price: Coins) -> ManyCoins {
+fn most_coins_before_step(terms: Terms<Int>, price: Coins) -> ManyCoins {
   proved require are_sound_terms(terms)
-  claim result == last_before_step(terms, price)
+  claim result == last_coin_before_step(terms, price)
 
   step = terms.cash_step else return price
   i128(price / step * step) + (step - 1) / 2
 }
 
-spec fn last_before_step(terms: Terms<Int>, price: Int) -> Int {
+spec fn last_coin_before_step(terms: Terms<Int>, price: Int) -> Int {
   opaque
 
   step = terms.cash_step else return price
@@ -103,13 +103,13 @@ proof fn more_is_never_less_in_cash(terms: Terms<Int>, low: Int, high: Int) {
   claim in_cash(terms, low) <= in_cash(terms, high)
 }
 
-// Between the lowest price and the highest, `most_before_step` divides the bands' totals whose
-// price is within `price` from those whose price isn't.
+// Between the lowest price and the highest, `most_coins_before_step` divides the bands' totals
+// whose price is within `price` from those whose price isn't.
 proof fn splits_in_cash(terms: Terms<Int>, price: Int, subtotal: Int) {
   require are_sound_terms(terms) and subtotal >= 0 and price >= in_cash(terms, terms.minimum)
   require if terms.cap is some(cap) { price < in_cash(terms, cap) }
   claim (in_cash(terms, limited(terms, subtotal, 1)) <= price)
-    == (subtotal <= last_before_step(terms, price))
+    == (subtotal <= last_coin_before_step(terms, price))
 }
 
 proof fn cash_keeps_to_limits(terms: Terms<Int>, amount: Int) {

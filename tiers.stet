@@ -23,9 +23,9 @@ pub fn Schedule.new(
   per: Int = 1,
   rounding: Round = :half_up,
 ) -> Schedule<Money> fails ScheduleError {
-  claim succeeds == is_schedule(as_coins(bands), Money.places, per, rounding)
+  claim succeeds == is_schedule(bands_as_coins(bands), Money.places, per, rounding)
   claim if fails error {
-    is_wrong_with_schedule(error, as_coins(bands), Money.places, per, rounding)
+    is_wrong_with_schedule(error, bands_as_coins(bands), Money.places, per, rounding)
   }
 
   claim if succeeds { result.tariff.ladder.rounding.mode == rounding }
@@ -48,7 +48,7 @@ pub fn Schedule.new(
   }
 
   scale = ticks_in_coin(Money.places, per)
-  ladder = Ladder.new(bands.map(band => in_coins(band)), Rounding { scale, mode: rounding })
+  ladder = Ladder.new(bands.map(band => band_in_coins(band)), Rounding { scale, mode: rounding })
   Schedule { tariff: Tariff.new(ladder, Terms {}) }
 }
 
@@ -91,7 +91,7 @@ pub fn Schedule.band_of(self, quantity: Int) -> Size fails QuantityError {
 // Returns the bands' exact amount for a quantity, rounded once, after any terms.
 pub fn Schedule.total(self, quantity: Int) -> Money fails QuantityError {
   claim succeeds == @tariff.can_bill(quantity)
-  claim if fails error { @tariff.is_wrong_with(error, quantity) }
+  claim if fails error { @tariff.is_wrong_with_quantity(error, quantity) }
   claim if succeeds { result.units == @tariff.billed(quantity) }
   claim if succeeds and @tariff.terms.cash_step is some(step) { result.units % step == 0 } by {
     cash_is_a_multiple(
@@ -210,7 +210,8 @@ pub fn Schedule.quote(self, quantity: Int) -> Quote<Money> fails QuantityError {
 pub fn Schedule.extra(self, quantity: Int, added: Int) -> Money fails QuantityError {
   claim succeeds == (@tariff.can_bill(quantity) and @tariff.can_bill(quantity + added))
   claim if fails error {
-    @tariff.is_wrong_with(error, quantity) or @tariff.is_wrong_with(error, quantity + added)
+    @tariff.is_wrong_with_quantity(error, quantity)
+      or @tariff.is_wrong_with_quantity(error, quantity + added)
   }
 
   claim if succeeds {
