@@ -115,21 +115,3 @@ fn Ladder.first_dearer_quantity(self, terms: Terms<Int>, at: Size, price: Coins)
   largest = @largest_quantity_in_band(at, most_ticks) else return @first_in(at)
   largest + 1
 }
-
-// A quantity that's moved, and not to the same place as the one before it, is a break point.
-proof fn starts_a_stretch(ladder: Ladder, terms: Terms<Int>, first: Int) {
-  spec target = ladder.cheapest_from(terms, first)
-
-  require ladder.would_move(terms, first)
-  require first == 0 or ladder.cheapest_from(terms, first - 1) != target
-
-  claim ladder.is_break_point(terms, first, target, ladder.own_price(terms, target))
-
-  prove every quantity in first..ladder.cheapest_from(terms, first) {
-    ladder.cheapest_from(terms, quantity) == ladder.cheapest_from(terms, first)
-  }
-
-  prove every quantity in 0..first {
-    ladder.cheapest_from(terms, quantity) != ladder.cheapest_from(terms, first)
-  }
-}

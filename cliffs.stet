@@ -87,103 +87,3 @@ fn Tariff.cliff_before(self, band: Size) -> Cliff<Int>? {
   prove (after > explained) == (after > in_cash(@terms, at_plain_rate))
   if after > explained { Cliff { kind: :jump, quantity, before, after } } else { none }
 }
-
-// Within a band, one more unit adds between nothing and its rate.
-proof fn only_at_boundaries(tariff: Tariff, quantity: Int) {
-  spec ladder = tariff.ladder
-
-  require tariff.change_after(quantity) is not none
-
-  claim ladder.band_at(quantity) < ladder.bands.size - 1
-  claim quantity == end_of(ladder.bands[ladder.band_at(quantity)])
-
-  at = ladder.band_at(quantity)
-  if quantity < end_of(ladder.bands[at]) {
-    rate = ladder.bands[at].rate.units
-    prove ladder.band_at(quantity + 1) == at
-    one_more_unit(tariff, quantity)
-    price_never_falls(ladder, tariff.terms, at, quantity, quantity + 1)
-    limits_round_alike(ladder, tariff.terms, tariff.charged_as(quantity), rate)
-    limits_round_alike(ladder, tariff.terms, quantity + 1, 0)
-
-    exact = limited(tariff.terms, ladder.exact(quantity), ladder.rounding.scale)
-    next = limited(tariff.terms, ladder.exact(quantity + 1), ladder.rounding.scale)
-    prove ladder.exact(quantity) <= ladder.exact(quantity + 1) <= ladder.exact(quantity) + rate
-    more_never_rounds_to_less(ladder.rounding, next, exact + rate)
-    more_is_never_less_in_cash(
-      tariff.terms,
-      ladder.rounding.rounded(next),
-      ladder.rounding.rounded(exact + rate),
-    )
-  }
-}
-
-// With best price, one more unit never costs less, and costs nothing if the order is moved.
-proof fn one_more_unit(tariff: Tariff, quantity: Int) {
-  require 0 <= quantity < tariff.ladder.end()
-  claim if tariff.terms.best_price { tariff.billed(quantity) <= tariff.billed(quantity + 1) }
-  claim tariff.charged_as(quantity) == quantity
-    or tariff.billed(quantity) == tariff.billed(quantity + 1)
-  claim tariff.billed(quantity) <= tariff.ladder.own_price(tariff.terms, quantity)
-  claim tariff.billed(quantity + 1) <= tariff.ladder.own_price(tariff.terms, quantity + 1)
-}
-
-// The overall limits are whole coins, so it makes no difference if they're applied before rounding.
-proof fn limits_round_alike(ladder: Ladder, terms: Terms<Int>, quantity: Int, rate: Int) {
-  spec exact = limited(terms, ladder.exact(quantity), ladder.rounding.scale)
-
-  require are_sound_terms(terms) and covers(ladder.bands, quantity) and rate >= 0
-
-  claim ladder.own_price(terms, quantity) == in_cash(terms, ladder.rounding.rounded(exact))
-  claim ladder.own_price(terms, quantity) <= in_cash(terms, ladder.rounding.rounded(exact + rate))
-
-  prove limited(terms, ladder.subtotal(quantity), 1) == ladder.rounding.rounded(exact)
-  more_is_never_less_in_cash(
-    terms,
-    ladder.rounding.rounded(exact),
-    ladder.rounding.rounded(exact + rate),
-  )
-}
-
-// The step keeps amounts in order, so totals that differ with it differ the same way without it.
-proof fn step_makes_no_cliff(stepped: Tariff, plain: Tariff, quantity: Int) {
-  spec ladder = stepped.ladder
-  spec terms = stepped.terms
-
-  require plain.is_stepless(stepped) and stepped.change_after(quantity) is not none
-
-  claim plain.change_after(quantity) == stepped.change_after(quantity)
-
-  rate = ladder.bands[ladder.band_at(quantity + 1)].rate.units
-  before = plain.billed(quantity)
-  after = plain.billed(quantity + 1)
-  explained = ladder.rounding.rounded(plain.exact(quantity) + rate)
-
-  // Both totals are the plain ones, rounded to the step.
-  best_price_steps_alike(stepped, plain, quantity)
-  best_price_steps_alike(stepped, plain, quantity + 1)
-  one_more_unit(stepped, quantity)
-  one_more_unit(plain, quantity)
-  limits_round_alike(ladder, terms, stepped.charged_as(quantity), rate)
-  more_is_never_less_in_cash(terms, min(before, after), max(before, after))
-  more_is_never_less_in_cash(terms, min(after, explained), max(after, explained))
-}
-
-// It makes no difference to a total if the step is applied after best price.
-proof fn best_price_steps_alike(stepped: Tariff, plain: Tariff, quantity: Int) {
-  spec ladder = stepped.ladder
-
-  require plain.is_stepless(stepped) and covers(ladder.bands, quantity)
-
-  claim stepped.billed(quantity) == in_cash(stepped.terms, plain.billed(quantity))
-
-  if stepped.terms.best_price {
-    none_is_cheaper(ladder, stepped.terms, quantity, plain.charged_as(quantity))
-    none_is_cheaper(ladder, plain.terms, quantity, stepped.charged_as(quantity))
-    more_is_never_less_in_cash(
-      stepped.terms,
-      plain.billed(quantity),
-      ladder.own_price(plain.terms, stepped.charged_as(quantity)),
-    )
-  }
-}

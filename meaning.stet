@@ -256,6 +256,11 @@ spec fn Ladder.own_price(self, terms: Terms<Int>, quantity: Int) -> Int {
   in_cash(terms, limited(terms, @subtotal(quantity), 1))
 }
 
+// The own price that an exact total comes to.
+spec fn Ladder.own_price_of_ticks(self, terms: Terms<Int>, exact: Int) -> Int {
+  in_cash(terms, limited(terms, @rounding.rounded(exact), 1))
+}
+
 // Whether terms are sound, and money can hold the own prices on both sides of each boundary.
 spec fn Ladder.can_take(self, terms: Terms<Int>) -> Bool {
   are_sound_terms(terms) and every at in 1..@bands.size { @prices_fit(terms, at) }

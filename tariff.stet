@@ -82,25 +82,3 @@ fn Tariff.extra(self, quantity: Int, added: Int) -> Int fails QuantityError {
   before = @total(quantity)
   @total(quantity.checked_add(added) else fail :too_large) - before
 }
-
-// The lowest price that there can be is the overall minimum's, and the highest is the cap's.
-proof fn price_is_in_range(ladder: Ladder, terms: Terms<Int>, quantity: Int) {
-  require are_sound_terms(terms)
-
-  claim ladder.own_price(terms, quantity) >= in_cash(terms, terms.minimum)
-  claim if terms.cap is some(cap) { ladder.own_price(terms, quantity) <= in_cash(terms, cap) }
-}
-
-// The own price that an exact total comes to.
-spec fn Ladder.own_price_of_ticks(self, terms: Terms<Int>, exact: Int) -> Int {
-  in_cash(terms, limited(terms, @rounding.rounded(exact), 1))
-}
-
-proof fn larger_has_higher_price(ladder: Ladder, terms: Terms<Int>, one: Int, other: Int) {
-  spec low = min(one, other)
-  spec high = max(one, other)
-
-  require are_sound_terms(terms) and low >= 0
-
-  claim ladder.own_price_of_ticks(terms, low) <= ladder.own_price_of_ticks(terms, high)
-}

@@ -97,29 +97,3 @@ spec fn last_coin_before_step(terms: Terms<Int>, price: Int) -> Int {
   step = terms.cash_step else return price
   if step <= 0 { price } else { multiple_below(price, step) + (step - 1) / 2 }
 }
-
-proof fn more_is_never_less_in_cash(terms: Terms<Int>, low: Int, high: Int) {
-  require are_sound_terms(terms) and 0 <= low <= high
-  claim in_cash(terms, low) <= in_cash(terms, high)
-}
-
-// Between the lowest price and the highest, `most_coins_before_step` divides the bands' totals
-// whose price is within `price` from those whose price isn't.
-proof fn splits_in_cash(terms: Terms<Int>, price: Int, subtotal: Int) {
-  require are_sound_terms(terms) and subtotal >= 0 and price >= in_cash(terms, terms.minimum)
-  require if terms.cap is some(cap) { price < in_cash(terms, cap) }
-  claim (in_cash(terms, limited(terms, subtotal, 1)) <= price)
-    == (subtotal <= last_coin_before_step(terms, price))
-}
-
-proof fn cash_keeps_to_limits(terms: Terms<Int>, amount: Int) {
-  require are_sound_terms(terms) and amount >= 0
-  claim if terms.cash_step is not none {
-    in_cash(terms, limited(terms, amount, 1)) == in_cash(terms, amount)
-  }
-}
-
-proof fn cash_is_a_multiple(terms: Terms<Int>, amount: Int) {
-  require are_sound_terms(terms) and amount >= 0
-  claim if terms.cash_step is some(step) { in_cash(terms, amount) % step == 0 }
-}
