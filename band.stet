@@ -62,7 +62,7 @@ fn band_in_coins<Money: Decimal>(band: Band<Money>) -> Band<Int> {
 fn Band.last(self) -> Int { @up_to else Int.max_value() }
 
 // Returns what's wrong with a band, if anything is.
-fn fault_in(bands: [Band<Int>], at: Size) -> ScheduleError? {
+fn fault_in_band(bands: [Band<Int>], at: Size) -> ScheduleError? {
   require at < bands.size
   claim (result is none)
     == (has_quantities(bands, at) and has_sound_prices(bands[at]) and not lacks_end(bands, at))

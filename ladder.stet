@@ -46,7 +46,7 @@ fn Ladder.new(take bands: List<Band<Int>>, rounding: Rounding) -> Ladder fails S
 
   if bands.is_empty() { fail :no_bands }
   for at in 0..bands.size {
-    if fault_in(bands, at) is some(fault) { fail fault }
+    if fault_in_band(bands, at) is some(fault) { fail fault }
   }
 
   carried = carried_totals(bands, rounding)

@@ -209,20 +209,6 @@ spec fn terms_as_coins<Money: Decimal>(terms: Terms<Money>) -> Terms<Int> {
   }
 }
 
-// Whether an error names the first thing that's wrong with some terms.
-spec fn is_wrong_with_terms(error: TermsError, terms: Terms<Int>) -> Bool {
-  match error {
-    :negative_overall_minimum => terms.minimum < 0
-    :negative_overall_cap => terms.cap is some(cap) and cap < 0 <= terms.minimum
-    :overall_minimum_above_cap => terms.cap is some(cap) and 0 <= cap < terms.minimum
-    :cash_step_not_positive => has_sound_limits(terms) and (terms.cash_step else 1) <= 0
-    :cash_step_misses_limits => has_sound_limits(terms) and step_misses_limits(terms)
-    :overall_cap_below_cash_step =>
-      has_sound_limits(terms) and not step_misses_limits(terms) and cap_is_below_step(terms)
-    :cash_total_too_large => false
-  }
-}
-
 // An amount, raised to the overall minimum or lowered to the cap. `scale` of its units make a coin.
 spec fn limited(terms: Terms<Int>, amount: Int, scale: Int) -> Int {
   if terms.cap is some(cap) and amount > cap * scale { return cap * scale }
@@ -273,9 +259,18 @@ spec fn Ladder.prices_fit(self, terms: Terms<Int>, at: Int) -> Bool {
 }
 
 // Whether an error names the first thing that's wrong with some terms on these bands.
-spec fn Ladder.is_wrong_with(self, error: TermsError, terms: Terms<Int>) -> Bool {
-  if error is not :cash_total_too_large { return is_wrong_with_terms(error, terms) }
-  are_sound_terms(terms) and terms.cash_step is not none and not @can_take(terms)
+spec fn Ladder.is_wrong_with_terms(self, error: TermsError, terms: Terms<Int>) -> Bool {
+  match error {
+    :negative_overall_minimum => terms.minimum < 0
+    :negative_overall_cap => terms.cap is some(cap) and cap < 0 <= terms.minimum
+    :overall_minimum_above_cap => terms.cap is some(cap) and 0 <= cap < terms.minimum
+    :cash_step_not_positive => has_sound_limits(terms) and (terms.cash_step else 1) <= 0
+    :cash_step_misses_limits => has_sound_limits(terms) and step_misses_limits(terms)
+    :overall_cap_below_cash_step =>
+      has_sound_limits(terms) and not step_misses_limits(terms) and cap_is_below_step(terms)
+    :cash_total_too_large =>
+      are_sound_terms(terms) and terms.cash_step is not none and not @can_take(terms)
+  }
 }
 
 spec fn Ladder.end(self) -> Int { end_of(@bands[@bands.size - 1]) }

@@ -16,36 +16,6 @@ fn Tariff.new(take ladder: Ladder, terms: Terms<Int>) -> Tariff {
   Tariff { ladder, terms, later_deals }
 }
 
-// Whether money can hold the own prices on both sides of every boundary, as a cliff needs. It holds
-// the bands' totals there, so only a cash step can make one too large.
-fn Ladder.has_room_for(self, terms: Terms<Int>) -> Bool {
-  proved require are_sound_terms(terms)
-  claim result == @can_take(terms)
-
-  prove every at in 1..@bands.size {
-    @band_at(end_of(@bands[at - 1])) == at - 1 and @band_at(start_of(@bands, at)) == at
-  }
-
-  if terms.cash_step is none or @bands.size == 1 { return true }
-
-  // A larger amount never has a lower price, so only the largest has to be rounded.
-  var largest: Ticks = 0
-  for at in 1..@bands.size {
-    invariant at > 1 or largest == 0
-    invariant (at == 1 or @own_price_of_ticks(terms, largest) <= Int.max_value())
-      == every done in 1..at { @prices_fit(terms, done) }
-
-    boundary = @bands[at - 1].last()
-    dearer = max(@ticks_for(at - 1, boundary), @ticks_for(at, boundary + 1))
-    proof larger_has_higher_price(self, terms, @exact(boundary), @exact(boundary + 1))
-    proof larger_has_higher_price(self, terms, largest, dearer)
-    prove @prices_fit(terms, at) == (@own_price_of_ticks(terms, dearer) <= Int.max_value())
-    largest = max(largest, dearer)
-  }
-
-  own_price_of_subtotal(terms, @rounding.round(largest)) <= Int.max_value()
-}
-
 // Returns the own price of a quantity in this band, which may be too many coins for an Int.
 fn Ladder.own_price_in_band(self, terms: Terms<Int>, at: Size, quantity: Int) -> i128 {
   proved require are_sound_terms(terms) and holds(@bands, at, quantity)

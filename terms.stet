@@ -38,10 +38,19 @@ TermsError is Shown {
   }
 }
 
-// Returns what's wrong with some terms, if anything is.
-fn fault_in_terms(terms: Terms<Int>) -> TermsError? {
-  claim (result is none) == are_sound_terms(terms)
-  claim if result is some(error) { is_wrong_with_terms(error, terms) }
+fn terms_in_coins<Money: Decimal>(terms: Terms<Money>) -> Terms<Int> {
+  Terms {
+    minimum: terms.minimum.units,
+    cap: terms.cap.map(cap => cap.units),
+    best_price: terms.best_price,
+    cash_step: terms.cash_step.map(step => step.units),
+  }
+}
+
+// Returns the first thing that's wrong with some terms on these bands, if anything is.
+fn Ladder.fault_in_terms(self, terms: Terms<Int>) -> TermsError? {
+  claim (result is none) == @can_take(terms) by { only_a_step_needs_room(self, terms) }
+  claim if result is some(error) { @is_wrong_with_terms(error, terms) }
 
   if terms.minimum < 0 { return :negative_overall_minimum }
   if terms.cap is some(cap) {
@@ -51,11 +60,49 @@ fn fault_in_terms(terms: Terms<Int>) -> TermsError? {
 
   step = try terms.cash_step
   if step <= 0 { return :cash_step_not_positive }
-  cap = try terms.cap
-  if cap / step * step < terms.minimum { return :cash_step_misses_limits }
+  if terms.cap is some(cap) {
+    if cap / step * step < terms.minimum { return :cash_step_misses_limits }
 
-  // The only multiple within such a cap is 0, so every order would be free.
-  if 0 < cap < step { :overall_cap_below_cash_step } else { none }
+    // The only multiple within such a cap is 0, so every order would be free.
+    if 0 < cap < step { return :overall_cap_below_cash_step }
+  }
+
+  // A cliff needs the own prices on both sides of its boundary, and the step may have rounded one
+  // up to more than money can hold. If it has, it's done so to the largest.
+  largest = try @most_ticks_at_a_boundary()
+  price = own_price_of_subtotal(terms, @rounding.round(largest))
+  proof largest_boundary_decides(self, terms, largest)
+  if price > Int.max_value() { :cash_total_too_large } else { none }
+}
+
+// Returns the largest exact total on either side of any boundary. One band has no boundaries.
+fn Ladder.most_ticks_at_a_boundary(self) -> Ticks? {
+  claim (result is none) == (@bands.size == 1)
+  claim if result is some(largest) { @is_most_at_a_boundary(largest) }
+
+  if @bands.size == 1 { return none }
+  var largest: Ticks = 0
+  for at in 1..@bands.size {
+    invariant every done in 1..at { @dearer_side(done) <= largest }
+    invariant (at == 1 and largest == 0) or any done in 1..at { @dearer_side(done) == largest }
+
+    boundary = @bands[at - 1].last()
+    dearer = max(@ticks_for(at - 1, boundary), @ticks_for(at, boundary + 1))
+    prove dearer == @dearer_side(at)
+    largest = max(largest, dearer)
+  }
+
+  largest
+}
+
+spec fn Ladder.is_most_at_a_boundary(self, ticks: Int) -> Bool {
+  (every at in 1..@bands.size { @dearer_side(at) <= ticks })
+    and any at in 1..@bands.size { @dearer_side(at) == ticks }
+}
+
+// The larger of the exact totals on either side of the boundary before this band.
+spec fn Ladder.dearer_side(self, at: Int) -> Int {
+  max(@exact(start_of(@bands, at) - 1), @exact(start_of(@bands, at)))
 }
 
 // Raises an amount to the overall minimum, or lowers it to the cap. `scale` of the amount's units

@@ -57,21 +57,14 @@ pub fn Schedule.new(
 pub fn Schedule.with_terms(take self, terms: Terms<Money>) -> Schedule<Money> fails TermsError {
   claim succeeds == (old self).tariff.ladder.can_take(terms_as_coins(terms))
   claim if fails error {
-    (old self).tariff.ladder.is_wrong_with(error, terms_as_coins(terms))
+    (old self).tariff.ladder.is_wrong_with_terms(error, terms_as_coins(terms))
   }
 
   claim if succeeds { result.tariff.terms == terms_as_coins(terms) }
   claim if succeeds { result.tariff.ladder == (old self).tariff.ladder }
 
-  counted = Terms<Int> {
-    minimum: terms.minimum.units,
-    cap: terms.cap.map(cap => cap.units),
-    best_price: terms.best_price,
-    cash_step: terms.cash_step.map(step => step.units),
-  }
-
-  if fault_in_terms(counted) is some(fault) { fail fault }
-  if not @tariff.ladder.has_room_for(counted) { fail :cash_total_too_large }
+  counted = terms_in_coins(terms)
+  if @tariff.ladder.fault_in_terms(counted) is some(fault) { fail fault }
   Schedule { tariff: Tariff.new(@tariff.ladder, counted) }
 }
 

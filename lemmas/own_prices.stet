@@ -35,12 +35,8 @@ proof fn price_is_in_range(ladder: Ladder, terms: Terms<Int>, quantity: Int) {
   claim if terms.cap is some(cap) { ladder.own_price(terms, quantity) <= in_cash(terms, cap) }
 }
 
-proof fn larger_has_higher_price(ladder: Ladder, terms: Terms<Int>, one: Int, other: Int) {
-  spec low = min(one, other)
-  spec high = max(one, other)
-
-  require are_sound_terms(terms) and low >= 0
-
+proof fn more_never_has_a_lower_price(ladder: Ladder, terms: Terms<Int>, low: Int, high: Int) {
+  require are_sound_terms(terms) and 0 <= low <= high
   claim ladder.own_price_of_ticks(terms, low) <= ladder.own_price_of_ticks(terms, high)
 }
 
@@ -51,7 +47,7 @@ proof fn price_never_falls(ladder: Ladder, terms: Terms<Int>, at: Int, low: Int,
 
   prove ladder.band_at(low) == at and ladder.band_at(high) == at
 
-  larger_has_higher_price(ladder, terms, ladder.exact(low), ladder.exact(high))
+  more_never_has_a_lower_price(ladder, terms, ladder.exact(low), ladder.exact(high))
 }
 
 // The overall limits are whole coins, so it makes no difference if they're applied before rounding.
@@ -69,4 +65,32 @@ proof fn limits_round_alike(ladder: Ladder, terms: Terms<Int>, quantity: Int, ra
     ladder.rounding.rounded(exact),
     ladder.rounding.rounded(exact + rate),
   )
+}
+
+// Money holds the bands' totals at every boundary, so only a cash step can make a price too large.
+proof fn only_a_step_needs_room(ladder: Ladder, terms: Terms<Int>) {
+  claim if are_sound_terms(terms) and terms.cash_step is none { ladder.can_take(terms) }
+
+  prove every at in 1..ladder.bands.size {
+    ladder.band_at(end_of(ladder.bands[at - 1])) == at - 1
+      and ladder.band_at(start_of(ladder.bands, at)) == at
+  }
+}
+
+// The prices at the boundaries all fit just when that of the largest total there does.
+proof fn largest_boundary_decides(ladder: Ladder, terms: Terms<Int>, largest: Int) {
+  require are_sound_terms(terms) and ladder.is_most_at_a_boundary(largest)
+  claim ladder.can_take(terms) == (ladder.own_price_of_ticks(terms, largest) <= Int.max_value())
+
+  prove every at in 1..ladder.bands.size {
+    if ladder.own_price_of_ticks(terms, largest) <= Int.max_value() { ladder.prices_fit(terms, at) }
+  } by {
+    more_never_has_a_lower_price(
+      ladder,
+      terms,
+      ladder.exact(start_of(ladder.bands, at) - 1),
+      largest,
+    )
+    more_never_has_a_lower_price(ladder, terms, ladder.exact(start_of(ladder.bands, at)), largest)
+  }
 }
