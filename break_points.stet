@@ -87,31 +87,16 @@ fn Ladder.first_dearer_quantity(self, terms: Terms<Int>, at: Size, price: Coins)
     }
   }
 
-  prove every quantity: Int {
-    if holds(@bands, at, quantity) {
-      @own_price(terms, quantity) <= @own_price(terms, end_of(@bands[at]))
-    }
-  } by {
-    price_never_falls(self, terms, at, quantity, end_of(@bands[at]))
+  proof {
+    band_is_covered(self, at)
+    last_is_dearest(self, terms, at)
+    price_is_in_range(self, terms, end_of(@bands[at]))
   }
 
   if @own_price_in_band(terms, at, @bands[at].last()) <= price { return none }
 
-  // So `price` is below any cap, and an own price is above it just when the bands' total is above
-  // `coins`.
-  proof price_is_in_range(self, terms, end_of(@bands[at]))
-  coins = most_coins_before_step(terms, price)
-  most_ticks = @rounding.most_ticks_within(coins)
-  prove every quantity: Int {
-    if holds(@bands, at, quantity) {
-      (@own_price(terms, quantity) > price)
-        == (exact_in_band(@bands, @rounding.scale, at, quantity) > most_ticks)
-    }
-  } by {
-    splits_at(@rounding, coins, most_ticks, @exact(quantity))
-    splits_in_cash(terms, price, @subtotal(quantity))
-  }
-
+  // Something costs more than `price`, so that's below the price of any cap.
+  most_ticks = @most_ticks_for_price(terms, price)
   largest = @largest_quantity_in_band(at, most_ticks) else return @first_in(at)
   largest + 1
 }

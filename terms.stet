@@ -128,19 +128,3 @@ fn own_price_of_subtotal(terms: Terms<Int>, subtotal: Ticks) -> i128 {
   if nearest < terms.minimum { return nearest + step }
   if terms.cap is some(cap) and nearest > cap { nearest - step } else { nearest }
 }
-
-// Returns the most coins that the cash step rounds to no more than `price`, limits aside.
-fn most_coins_before_step(terms: Terms<Int>, price: Coins) -> ManyCoins {
-  proved require are_sound_terms(terms)
-  claim result == last_coin_before_step(terms, price)
-
-  step = terms.cash_step else return price
-  i128(price / step * step) + (step - 1) / 2
-}
-
-spec fn last_coin_before_step(terms: Terms<Int>, price: Int) -> Int {
-  opaque
-
-  step = terms.cash_step else return price
-  if step <= 0 { price } else { multiple_below(price, step) + (step - 1) / 2 }
-}

@@ -5,6 +5,7 @@ pub module
 must not panic
 
 part band, best_price, break_points, budget, cliffs, ladder, meaning, quote, tariff, terms
+part working_back
 part lemmas/best_prices, lemmas/jumps_and_falls, lemmas/own_prices
 
 import ./rounding { Coins, ManyCoins, Rounding, Scale, Ticks, more_never_rounds_to_less, splits_at }

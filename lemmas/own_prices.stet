@@ -40,6 +40,20 @@ proof fn more_never_has_a_lower_price(ladder: Ladder, terms: Terms<Int>, low: In
   claim ladder.own_price_of_ticks(terms, low) <= ladder.own_price_of_ticks(terms, high)
 }
 
+// A band's quantities are in the schedule, and their exact totals are that band's.
+proof fn band_is_covered(ladder: Ladder, at: Int) {
+  spec bands = ladder.bands
+
+  require 0 <= at < bands.size
+
+  claim 0 <= start_of(bands, at) <= end_of(bands[at]) <= ladder.end()
+  claim every quantity: Int {
+    if holds(bands, at, quantity) {
+      ladder.exact(quantity) == exact_in_band(bands, ladder.rounding.scale, at, quantity)
+    }
+  }
+}
+
 proof fn price_never_falls(ladder: Ladder, terms: Terms<Int>, at: Int, low: Int, high: Int) {
   require are_sound_terms(terms) and low <= high
   require holds(ladder.bands, at, low) and holds(ladder.bands, at, high)
@@ -48,6 +62,18 @@ proof fn price_never_falls(ladder: Ladder, terms: Terms<Int>, at: Int, low: Int,
   prove ladder.band_at(low) == at and ladder.band_at(high) == at
 
   more_never_has_a_lower_price(ladder, terms, ladder.exact(low), ladder.exact(high))
+}
+
+// No quantity in a band costs more than its last.
+proof fn last_is_dearest(ladder: Ladder, terms: Terms<Int>, at: Int) {
+  require are_sound_terms(terms) and 0 <= at < ladder.bands.size
+  claim every quantity: Int {
+    if holds(ladder.bands, at, quantity) {
+      ladder.own_price(terms, quantity) <= ladder.own_price(terms, end_of(ladder.bands[at]))
+    }
+  } by {
+    price_never_falls(ladder, terms, at, quantity, end_of(ladder.bands[at]))
+  }
 }
 
 // The overall limits are whole coins, so it makes no difference if they're applied before rounding.
