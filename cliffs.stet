@@ -60,30 +60,31 @@ fn Tariff.cliff_before(self, band: Size) -> Cliff<Int>? {
   }
 
   quantity = @ladder.bands[band - 1].last()
-
-  proof one_more_unit(self, quantity)
+  proof how_a_boundary_changes(self, band)
 
   before = Int(@deal_for(band - 1, quantity).price)
   after = Int(@deal_for(band, quantity + 1).price)
-  prove covers(@ladder.bands, quantity) and covers(@ladder.bands, quantity + 1)
-  prove before == @billed(quantity) and after == @billed(quantity + 1)
   if after < before { return Cliff { kind: :fall, quantity, before, after } }
+  if after > @explained_price(band) { Cliff { kind: :jump, quantity, before, after } } else { none }
+}
 
-  // An order that's moved costs the same with one more unit, so only one that isn't can jump.
-  exact = apply_limits(@terms, @ladder.ticks_for(band - 1, quantity), @ladder.rounding.scale)
+// Returns the price after the boundary before this band, if one more unit only added its rate. It's
+// rounded as a total is, so that what the rounding or the cash step adds isn't taken for a jump.
+//
+// It leaves best price aside, since an order that's moved costs the same with one more unit.
+fn Tariff.explained_price(self, band: Size) -> i128 {
+  proved require 1 <= band < @ladder.bands.size
+  claim result == @ladder.own_price_of_ticks(@terms, @ticks_at_rate(band))
 
-  // This is rounded too, so that a coin which rounding alone adds isn't taken for a jump.
-  at_plain_rate = @ladder.rounding.round(exact + @ladder.bands[band].rate.units)
-  prove at_plain_rate == @ladder.rounding.rounded(
-    limited(@terms, @ladder.exact(quantity), @ladder.rounding.scale)
-      + @ladder.bands[band].rate.units
-  )
-  proof limits_round_alike(@ladder, @terms, quantity, @ladder.bands[band].rate.units)
-  proof limits_round_alike(@ladder, @terms, @charged_as(quantity), @ladder.bands[band].rate.units)
+  ticks = @ladder.ticks_for(band - 1, @ladder.bands[band - 1].last())
+  at_rate = apply_limits(@terms, ticks, @ladder.rounding.scale) + @ladder.bands[band].rate.units
+  own_price_of_subtotal(@terms, @ladder.rounding.round(at_rate))
+}
 
-  // Nor is what the cash step alone adds.
-  explained = own_price_of_subtotal(@terms, at_plain_rate)
-  proof cash_keeps_to_limits(@terms, at_plain_rate)
-  prove (after > explained) == (after > in_cash(@terms, at_plain_rate))
-  if after > explained { Cliff { kind: :jump, quantity, before, after } } else { none }
+// The exact amount at the boundary before this band, within the overall limits, plus its rate.
+spec fn Tariff.ticks_at_rate(self, band: Int) -> Int {
+  require 1 <= band < @ladder.bands.size
+
+  limited(@terms, @ladder.exact(end_of(@ladder.bands[band - 1])), @ladder.rounding.scale)
+    + @ladder.bands[band].rate.units
 }

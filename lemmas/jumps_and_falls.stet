@@ -31,6 +31,31 @@ proof fn only_at_boundaries(tariff: Tariff, quantity: Int) {
   }
 }
 
+// At a boundary, both totals fit in money. A jump can be counted from the quantity there, and not
+// the one that it's charged as, since an order that's moved costs the same with one more unit.
+proof fn how_a_boundary_changes(tariff: Tariff, band: Int) {
+  spec ladder = tariff.ladder
+  spec quantity = end_of(ladder.bands[band - 1])
+  spec before = tariff.billed(quantity)
+  spec after = tariff.billed(quantity + 1)
+  spec explained = ladder.own_price_of_ticks(tariff.terms, tariff.ticks_at_rate(band))
+
+  require 1 <= band < ladder.bands.size
+
+  claim 0 <= before <= Int.max_value() and 0 <= after <= Int.max_value()
+  claim tariff.change_after(quantity)
+    == if after < before { :fall } else if after > explained { :jump } else { none }
+
+  rate = ladder.bands[band].rate.units
+  band_is_covered(ladder, band - 1)
+  band_is_covered(ladder, band)
+  prove ladder.band_at(quantity + 1) == band
+  one_more_unit(tariff, quantity)
+  limits_round_alike(ladder, tariff.terms, quantity, rate)
+  limits_round_alike(ladder, tariff.terms, tariff.charged_as(quantity), rate)
+  cash_keeps_to_limits(tariff.terms, ladder.rounding.rounded(tariff.ticks_at_rate(band)))
+}
+
 // The step keeps amounts in order, so totals that differ with it differ the same way without it.
 proof fn step_makes_no_cliff(stepped: Tariff, plain: Tariff, quantity: Int) {
   spec ladder = stepped.ladder
