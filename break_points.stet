@@ -6,17 +6,7 @@ pub data BreakPoint<Money> { first: Int, charged_as: Int, total: Money }
 
 fn Ladder.break_points(self, terms: Terms<Int>) -> List<BreakPoint<Int>> {
   proved require @can_take(terms)
-  claim every point in result {
-    @is_break_point(terms, point.first, point.charged_as, point.total)
-  }
-
-  claim every quantity: Int {
-    if @would_move(terms, quantity) {
-      any point in result { point.first <= quantity < point.charged_as }
-    }
-  }
-
-  claim every at in 1..result.size { result[at - 1].charged_as < result[at].first }
+  claim @are_the_break_points(terms, result)
 
   var points = List<BreakPoint<Int>>()
   for at, deal in @later_deals(terms) {

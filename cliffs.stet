@@ -9,17 +9,7 @@ pub data Cliff<Money> { kind: CliffKind, quantity: Int, before: Money, after: Mo
 pub type CliffKind = jump | fall
 
 fn Tariff.cliffs(self) -> List<Cliff<Int>> {
-  claim every cliff in result {
-    @is_cliff(cliff.kind, cliff.quantity, cliff.before, cliff.after)
-  }
-
-  claim every quantity: Int {
-    if @change_after(quantity) is not none {
-      any cliff in result { cliff.quantity == quantity }
-    }
-  }
-
-  claim every at in 1..result.size { result[at - 1].quantity < result[at].quantity }
+  claim @are_the_cliffs(result)
 
   var cliffs = List<Cliff<Int>>()
   for band in 1..@ladder.bands.size {

@@ -416,6 +416,31 @@ spec fn Tariff.is_cliff(self, kind: CliffKind, quantity: Int, before: Int, after
   @change_after(quantity) == kind and before == @billed(quantity) and after == @billed(quantity + 1)
 }
 
+// Whether a list has every cliff and nothing else, from the lowest up.
+spec fn Tariff.are_the_cliffs(self, cliffs: [Cliff<Int>]) -> Bool {
+  are_real = every cliff in cliffs {
+    @is_cliff(cliff.kind, cliff.quantity, cliff.before, cliff.after)
+  }
+
+  are_complete = every quantity: Int {
+    if @change_after(quantity) is not none {
+      any cliff in cliffs { cliff.quantity == quantity }
+    }
+  }
+
+  are_in_order = every at in 1..cliffs.size { cliffs[at - 1].quantity < cliffs[at].quantity }
+  are_real and are_complete and are_in_order
+}
+
+spec fn cliffs_as_coins<Money: Decimal>(cliffs: [Cliff<Money>]) -> [Cliff<Int>] {
+  cliffs.map(cliff => Cliff<Int> {
+    kind: cliff.kind,
+    quantity: cliff.quantity,
+    before: cliff.before.units,
+    after: cliff.after.units,
+  })
+}
+
 // Whether best price would move a quantity, if it were on.
 spec fn Ladder.would_move(self, terms: Terms<Int>, quantity: Int) -> Bool {
   covers(@bands, quantity) and @cheapest_from(terms, quantity) != quantity
@@ -435,4 +460,28 @@ spec fn Ladder.is_break_point(
     and every quantity in 0..charged_as {
       (@cheapest_from(terms, quantity) == charged_as) == (quantity >= first)
     }
+}
+
+// Whether a list has every break point and nothing else, from the lowest up.
+spec fn Ladder.are_the_break_points(self, terms: Terms<Int>, points: [BreakPoint<Int>]) -> Bool {
+  are_real = every point in points {
+    @is_break_point(terms, point.first, point.charged_as, point.total)
+  }
+
+  are_complete = every quantity: Int {
+    if @would_move(terms, quantity) {
+      any point in points { point.first <= quantity < point.charged_as }
+    }
+  }
+
+  are_in_order = every at in 1..points.size { points[at - 1].charged_as < points[at].first }
+  are_real and are_complete and are_in_order
+}
+
+spec fn break_points_as_coins<Money: Decimal>(points: [BreakPoint<Money>]) -> [BreakPoint<Int>] {
+  points.map(point => BreakPoint<Int> {
+    first: point.first,
+    charged_as: point.charged_as,
+    total: point.total.units,
+  })
 }

@@ -225,17 +225,7 @@ pub fn Schedule.affordable(self, budget: Money) -> Affordable {
 
 // Lists the boundaries where one more unit makes the total jump or fall, from the lowest up.
 pub fn Schedule.cliffs(self) -> List<Cliff<Money>> {
-  claim every cliff in result {
-    @tariff.is_cliff(cliff.kind, cliff.quantity, cliff.before.units, cliff.after.units)
-  }
-
-  claim every quantity: Int {
-    if @tariff.change_after(quantity) is not none {
-      any cliff in result { cliff.quantity == quantity }
-    }
-  }
-
-  claim every at in 1..result.size { result[at - 1].quantity < result[at].quantity }
+  claim @tariff.are_the_cliffs(cliffs_as_coins(result))
 
   // Each would be there without the cash step.
   claim every plain: Tariff {
@@ -257,17 +247,7 @@ pub fn Schedule.cliffs(self) -> List<Cliff<Money>> {
 // Lists each stretch of quantities that best price would move, from the lowest up, whether it's on
 // or off. There's one for each quantity that orders are moved to.
 pub fn Schedule.break_points(self) -> List<BreakPoint<Money>> {
-  claim every point in result {
-    @tariff.ladder.is_break_point(@tariff.terms, point.first, point.charged_as, point.total.units)
-  }
-
-  claim every quantity: Int {
-    if @tariff.ladder.would_move(@tariff.terms, quantity) {
-      any point in result { point.first <= quantity < point.charged_as }
-    }
-  }
-
-  claim every at in 1..result.size { result[at - 1].charged_as < result[at].first }
+  claim @tariff.ladder.are_the_break_points(@tariff.terms, break_points_as_coins(result))
 
   @tariff.ladder.break_points(@tariff.terms).map(point => BreakPoint<Money> {
     first: point.first,
