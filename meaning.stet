@@ -381,6 +381,71 @@ spec fn overall_limit(terms: Terms<Int>, subtotal: Int) -> Limit? {
   if terms.cap is some(cap) and subtotal > cap { :cap } else { none }
 }
 
+// Whether a quote has a quantity's total, and rows that explain it and add up to it. `coins` counts
+// the coins in an amount, so that this judges a quote in the user's money, or one that's in coins.
+spec fn Tariff.is_quote_for<Money: Addable>(
+  self,
+  quantity: Int,
+  quote: Quote<Money>,
+  coins: fn(Money) -> Int,
+) -> Bool {
+  charged = @charged_as(quantity)
+  subtotal = @ladder.subtotal(charged)
+  total = coins(quote.total)
+  adjustment = if quote.adjustment is some(row) { coins(row.amount) } else { 0 }
+  cash_rounding = coins(quote.cash_rounding)
+
+  quote.charged_as == charged
+    and total == @billed(quantity)
+    and @ladder.are_lines_for(charged, quote.lines, coins)
+    and quote.adjustment?.limit == overall_limit(@terms, subtotal)
+    and cash_rounding == total - limited(@terms, subtotal, 1)
+    and quote.lines.sum(line => coins(line.amount)) + adjustment + cash_rounding == total
+}
+
+// Whether some lines itemize the bands' total for a quantity.
+spec fn Ladder.are_lines_for<Money: Addable>(
+  self,
+  quantity: Int,
+  lines: [Line<Money>],
+  coins: fn(Money) -> Int,
+) -> Bool {
+  add_up = lines.sum(line => coins(line.amount)) == @subtotal(quantity)
+    and lines.sum(line => line.units) == quantity
+
+  are_fair = every line in lines { @is_fair(line.band, line.units, coins(line.amount)) }
+  are_labeled = every line in lines {
+    @is_labeled(line.band, line.units, coins(line.amount), line.limit)
+  }
+
+  // No band is left out.
+  are_complete = every band: Int {
+    if is_charged(@bands, band, quantity) {
+      any line in lines { line.band == band }
+    }
+  }
+
+  // They're in order, and none is there twice.
+  are_in_order = every at, line in lines { line.band == lines[0].band + at }
+
+  // No other band has a line, and each line has its own band's units.
+  are_real = every line in lines {
+    is_charged(@bands, line.band, quantity) and line.units == units_in(@bands, line.band, quantity)
+  }
+
+  // So the first line counts from 0, which is spelled out to spare a caller's proof a long search.
+  start_at_zero =
+    lines.size > 0 and (lines[0].band == 0 or @bands.get(lines[0].band)?.basis == :whole_quantity)
+
+  add_up
+    and are_fair
+    and are_labeled
+    and are_complete
+    and are_in_order
+    and are_real
+    and start_at_zero
+}
+
 // Whether an answer is within the budget, and no larger quantity is.
 spec fn Tariff.is_best_for(self, budget: Int, answer: Affordable) -> Bool {
   largest = match answer {

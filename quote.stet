@@ -27,65 +27,9 @@ pub data Adjustment<Money> { limit: Limit, amount: Money }
 pub type Limit = minimum | cap
 
 fn Tariff.quote(self, quantity: Int) -> Quote<Int> fails QuantityError {
-  spec charged = @charged_as(quantity)
-
   claim succeeds == @can_quote(quantity)
   claim if fails error { @is_wrong_with_quote(error, quantity) }
-  claim if succeeds {
-    result.charged_as == charged and result.total == @billed(quantity)
-  }
-
-  claim if succeeds {
-    result.lines.sum(line => line.amount) == @ladder.subtotal(charged)
-  }
-
-  claim if succeeds {
-    result.lines.sum(line => line.amount)
-        + (result.adjustment?.amount else 0)
-        + result.cash_rounding
-      == result.total
-  }
-
-  claim if succeeds {
-    result.cash_rounding == result.total - limited(@terms, @ladder.subtotal(charged), 1)
-  }
-
-  claim if succeeds {
-    result.adjustment?.limit == overall_limit(@terms, @ladder.subtotal(charged))
-  }
-
-  claim if succeeds { result.lines.sum(line => line.units) == charged }
-  claim if succeeds {
-    every line in result.lines { @ladder.is_fair(line.band, line.units, line.amount) }
-  }
-
-  claim if succeeds {
-    every line in result.lines {
-      @ladder.is_labeled(line.band, line.units, line.amount, line.limit)
-    }
-  }
-
-  // No band is left out.
-  claim if succeeds {
-    every band: Int {
-      if is_charged(@ladder.bands, band, charged) {
-        any line in result.lines { line.band == band }
-      }
-    }
-  }
-
-  // They're in order, and none is there twice.
-  claim if succeeds {
-    every at, line in result.lines { line.band == result.lines[0].band + at }
-  }
-
-  // No other band has a line, and each line has its own band's units.
-  claim if succeeds {
-    every line in result.lines {
-      is_charged(@ladder.bands, line.band, charged)
-        and line.units == units_in(@ladder.bands, line.band, charged)
-    }
-  }
+  claim if succeeds { @is_quote_for(quantity, result, coins => coins) }
 
   Deal { quantity: charged_as, price } = @deal_for(@ladder.band_of(quantity), quantity)
   total = Coins.of(price) else fail :too_large

@@ -107,75 +107,17 @@ pub fn Schedule.total(self, quantity: Int) -> Money fails QuantityError {
 // Returns the same total, with a line for each band that's part of it, any adjustment, and the
 // cash rounding.
 pub fn Schedule.quote(self, quantity: Int) -> Quote<Money> fails QuantityError {
-  spec charged = @tariff.charged_as(quantity)
-
   claim succeeds == @tariff.can_quote(quantity)
   claim if fails error { @tariff.is_wrong_with_quote(error, quantity) }
-  claim if succeeds { result.charged_as == charged }
+  claim if succeeds { @tariff.is_quote_for(quantity, result, money => money.units) }
 
   // An order is only moved past quantities that cost more.
-  claim every passed in quantity..charged {
+  claim every passed in quantity..@tariff.charged_as(quantity) {
     if succeeds {
       result.total.units < @tariff.ladder.own_price(@tariff.terms, passed)
     }
   } by {
     none_is_cheaper(@tariff.ladder, @tariff.terms, quantity, passed)
-  }
-
-  claim if succeeds { result.total.units == @tariff.billed(quantity) }
-  claim if succeeds {
-    result.lines.sum(line => line.amount.units) == @tariff.ladder.subtotal(charged)
-  }
-
-  claim if succeeds {
-    result.lines.sum(line => line.amount.units)
-        + (result.adjustment?.amount.units else 0)
-        + result.cash_rounding.units
-      == result.total.units
-  }
-
-  claim if succeeds {
-    result.cash_rounding.units
-      == result.total.units - limited(@tariff.terms, @tariff.ladder.subtotal(charged), 1)
-  }
-
-  claim if succeeds {
-    result.adjustment?.limit == overall_limit(@tariff.terms, @tariff.ladder.subtotal(charged))
-  }
-
-  claim if succeeds { result.lines.sum(line => line.units) == charged }
-  claim if succeeds {
-    every line in result.lines {
-      @tariff.ladder.is_fair(line.band, line.units, line.amount.units)
-    }
-  }
-
-  claim if succeeds {
-    every line in result.lines {
-      @tariff.ladder.is_labeled(line.band, line.units, line.amount.units, line.limit)
-    }
-  }
-
-  // No band is left out.
-  claim if succeeds {
-    every band: Int {
-      if is_charged(@tariff.ladder.bands, band, charged) {
-        any line in result.lines { line.band == band }
-      }
-    }
-  }
-
-  // They're in order, and none is there twice.
-  claim if succeeds {
-    every at, line in result.lines { line.band == result.lines[0].band + at }
-  }
-
-  // No other band has a line, and each line has its own band's units.
-  claim if succeeds {
-    every line in result.lines {
-      is_charged(@tariff.ladder.bands, line.band, charged)
-        and line.units == units_in(@tariff.ladder.bands, line.band, charged)
-    }
   }
 
   quote = @tariff.quote(quantity)
