@@ -6,7 +6,7 @@ pub data BreakPoint<Money> { first: Int, charged_as: Int, total: Money }
 
 fn Ladder.break_points(self, terms: Terms<Int>) -> List<BreakPoint<Int>> {
   proved require @can_take(terms)
-  claim @are_the_break_points(terms, result)
+  claim @are_the_break_points(terms, result, coins => coins)
 
   var points = List<BreakPoint<Int>>()
   for at, deal in @later_deals(terms) {

@@ -9,7 +9,7 @@ pub data Cliff<Money> { kind: CliffKind, quantity: Int, before: Money, after: Mo
 pub type CliffKind = jump | fall
 
 fn Tariff.cliffs(self) -> List<Cliff<Int>> {
-  claim @are_the_cliffs(result)
+  claim @are_the_cliffs(result, coins => coins)
 
   var cliffs = List<Cliff<Int>>()
   for band in 1..@ladder.bands.size {

@@ -1,5 +1,8 @@
 // What a schedule means, in the terms that the claims use. None of this is compiled, and it calls
 // none of the code that it judges.
+//
+// A definition that takes `coins` counts the coins in each amount with it. So it can judge an
+// answer that's in the user's money, or one that's still in coins.
 part of tiers
 
 spec fn end_of(band: Band<Int>) -> Int { band.up_to else Int.max_value() }
@@ -381,8 +384,7 @@ spec fn overall_limit(terms: Terms<Int>, subtotal: Int) -> Limit? {
   if terms.cap is some(cap) and subtotal > cap { :cap } else { none }
 }
 
-// Whether a quote has a quantity's total, and rows that explain it and add up to it. `coins` counts
-// the coins in an amount, so that this judges a quote in the user's money, or one that's in coins.
+// Whether a quote has a quantity's total, and rows that explain it and add up to it.
 spec fn Tariff.is_quote_for<Money: Addable>(
   self,
   quantity: Int,
@@ -482,9 +484,13 @@ spec fn Tariff.is_cliff(self, kind: CliffKind, quantity: Int, before: Int, after
 }
 
 // Whether a list has every cliff and nothing else, from the lowest up.
-spec fn Tariff.are_the_cliffs(self, cliffs: [Cliff<Int>]) -> Bool {
+spec fn Tariff.are_the_cliffs<Money>(
+  self,
+  cliffs: [Cliff<Money>],
+  coins: fn(Money) -> Int,
+) -> Bool {
   are_real = every cliff in cliffs {
-    @is_cliff(cliff.kind, cliff.quantity, cliff.before, cliff.after)
+    @is_cliff(cliff.kind, cliff.quantity, coins(cliff.before), coins(cliff.after))
   }
 
   are_complete = every quantity: Int {
@@ -495,15 +501,6 @@ spec fn Tariff.are_the_cliffs(self, cliffs: [Cliff<Int>]) -> Bool {
 
   are_in_order = every at in 1..cliffs.size { cliffs[at - 1].quantity < cliffs[at].quantity }
   are_real and are_complete and are_in_order
-}
-
-spec fn cliffs_as_coins<Money: Decimal>(cliffs: [Cliff<Money>]) -> [Cliff<Int>] {
-  cliffs.map(cliff => Cliff<Int> {
-    kind: cliff.kind,
-    quantity: cliff.quantity,
-    before: cliff.before.units,
-    after: cliff.after.units,
-  })
 }
 
 // Whether best price would move a quantity, if it were on.
@@ -528,9 +525,14 @@ spec fn Ladder.is_break_point(
 }
 
 // Whether a list has every break point and nothing else, from the lowest up.
-spec fn Ladder.are_the_break_points(self, terms: Terms<Int>, points: [BreakPoint<Int>]) -> Bool {
+spec fn Ladder.are_the_break_points<Money>(
+  self,
+  terms: Terms<Int>,
+  points: [BreakPoint<Money>],
+  coins: fn(Money) -> Int,
+) -> Bool {
   are_real = every point in points {
-    @is_break_point(terms, point.first, point.charged_as, point.total)
+    @is_break_point(terms, point.first, point.charged_as, coins(point.total))
   }
 
   are_complete = every quantity: Int {
@@ -541,12 +543,4 @@ spec fn Ladder.are_the_break_points(self, terms: Terms<Int>, points: [BreakPoint
 
   are_in_order = every at in 1..points.size { points[at - 1].charged_as < points[at].first }
   are_real and are_complete and are_in_order
-}
-
-spec fn break_points_as_coins<Money: Decimal>(points: [BreakPoint<Money>]) -> [BreakPoint<Int>] {
-  points.map(point => BreakPoint<Int> {
-    first: point.first,
-    charged_as: point.charged_as,
-    total: point.total.units,
-  })
 }

@@ -13,6 +13,12 @@ import ./rounding { Coins, ManyCoins, Rounding, Scale, Ticks, more_never_rounds_
 // The largest `per` that leaves room for every exact amount in 128 bits.
 pub const max_per = 1 << 32
 
+// Each call below turns money into coins and back, and leaves the work to a Tariff or its Ladder.
+// Its claims name definitions in meaning.stet, and the function that does the work names them too.
+// The claim here is what a user is promised, and the one there lets the hard proof be done once, in
+// coins. Without it, the prover has to open that code again for each type of money, and for `quote`
+// and `cliffs` it then gives up.
+
 // Bands and terms that have been checked. `Money` is the caller's own type, such as `Decimal(2)`.
 pub type Schedule<Money: Decimal> { tariff: Tariff }
 
@@ -167,7 +173,7 @@ pub fn Schedule.affordable(self, budget: Money) -> Affordable {
 
 // Lists the boundaries where one more unit makes the total jump or fall, from the lowest up.
 pub fn Schedule.cliffs(self) -> List<Cliff<Money>> {
-  claim @tariff.are_the_cliffs(cliffs_as_coins(result))
+  claim @tariff.are_the_cliffs(result, money => money.units)
 
   // Each would be there without the cash step.
   claim every plain: Tariff {
@@ -189,7 +195,7 @@ pub fn Schedule.cliffs(self) -> List<Cliff<Money>> {
 // Lists each stretch of quantities that best price would move, from the lowest up, whether it's on
 // or off. There's one for each quantity that orders are moved to.
 pub fn Schedule.break_points(self) -> List<BreakPoint<Money>> {
-  claim @tariff.ladder.are_the_break_points(@tariff.terms, break_points_as_coins(result))
+  claim @tariff.ladder.are_the_break_points(@tariff.terms, result, money => money.units)
 
   @tariff.ladder.break_points(@tariff.terms).map(point => BreakPoint<Money> {
     first: point.first,
