@@ -25,7 +25,6 @@ fn Ladder.break_points(self, terms: Terms<Int>) -> List<BreakPoint<Int>> {
     invariant @is_latest(terms, points.last(), start)
 
     proof {
-      cheapest_in_band(self, terms, at, end_of(@bands[at]))
       if at > 0 {
         none_is_cheaper(self, terms, end_of(@bands[at - 1]), start_of(@bands, at))
       }

@@ -49,7 +49,7 @@ fn terms_in_coins<Money: Decimal>(terms: Terms<Money>) -> Terms<Int> {
 
 // Returns the first thing that's wrong with some terms on these bands, if anything is.
 fn Ladder.fault_in_terms(self, terms: Terms<Int>) -> TermsError? {
-  claim (result is none) == @can_take(terms) by { only_a_step_needs_room(self, terms) }
+  claim (result is none) == @can_take(terms)
   claim if result is some(error) { @is_wrong_with_terms(error, terms) }
 
   if terms.minimum < 0 { return :negative_overall_minimum }
@@ -58,6 +58,7 @@ fn Ladder.fault_in_terms(self, terms: Terms<Int>) -> TermsError? {
     if terms.minimum > cap { return :overall_minimum_above_cap }
   }
 
+  // Money holds the bands' totals at every boundary, so only a step can make a price too large.
   step = try terms.cash_step
   if step <= 0 { return :cash_step_not_positive }
   if terms.cap is some(cap) {
@@ -88,7 +89,6 @@ fn Ladder.most_ticks_at_a_boundary(self) -> Ticks? {
 
     boundary = @bands[at - 1].last()
     dearer = max(@ticks_for(at - 1, boundary), @ticks_for(at, boundary + 1))
-    prove dearer == @dearer_side(at)
     largest = max(largest, dearer)
   }
 

@@ -49,7 +49,6 @@ proof fn how_a_boundary_changes(tariff: Tariff, band: Int) {
   rate = ladder.bands[band].rate.units
   band_is_covered(ladder, band - 1)
   band_is_covered(ladder, band)
-  prove ladder.band_at(quantity + 1) == band
   one_more_unit(tariff, quantity)
   limits_round_alike(ladder, tariff.terms, quantity, rate)
   limits_round_alike(ladder, tariff.terms, tariff.charged_as(quantity), rate)

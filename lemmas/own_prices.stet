@@ -93,16 +93,6 @@ proof fn limits_round_alike(ladder: Ladder, terms: Terms<Int>, quantity: Int, ra
   )
 }
 
-// Money holds the bands' totals at every boundary, so only a cash step can make a price too large.
-proof fn only_a_step_needs_room(ladder: Ladder, terms: Terms<Int>) {
-  claim if are_sound_terms(terms) and terms.cash_step is none { ladder.can_take(terms) }
-
-  prove every at in 1..ladder.bands.size {
-    ladder.band_at(end_of(ladder.bands[at - 1])) == at - 1
-      and ladder.band_at(start_of(ladder.bands, at)) == at
-  }
-}
-
 // The prices at the boundaries all fit just when that of the largest total there does.
 proof fn largest_boundary_decides(ladder: Ladder, terms: Terms<Int>, largest: Int) {
   require are_sound_terms(terms) and ladder.is_most_at_a_boundary(largest)
