@@ -25,23 +25,14 @@ fn Ladder.break_points(self, terms: Terms<Int>) -> List<BreakPoint<Int>> {
     invariant @is_latest(terms, points.last(), start)
 
     proof {
-      if at > 0 {
-        none_is_cheaper(self, terms, end_of(@bands[at - 1]), start_of(@bands, at))
-      }
+      which_orders_move(self, terms, at)
+      price_is_in_range(self, terms, deal.quantity)
+      if at > 0 { none_is_cheaper(self, terms, end_of(@bands[at - 1]), start) }
     }
 
     // A stretch that began in an earlier band already takes in the whole of this one.
     if points.last() is some(last) and last.charged_as == deal.quantity { continue }
 
-    prove every quantity: Int {
-      if holds(@bands, at, quantity) {
-        @would_move(terms, quantity) == (@own_price(terms, quantity) > deal.price)
-      }
-    } by {
-      cheapest_in_band(self, terms, at, quantity)
-    }
-
-    proof price_is_in_range(self, terms, deal.quantity)
     if @first_dearer_quantity(terms, at, Int(deal.price)) is some(first) {
       proof cheapest_in_band(self, terms, at, first)
       proof starts_a_stretch(self, terms, first)
@@ -49,12 +40,7 @@ fn Ladder.break_points(self, terms: Terms<Int>) -> List<BreakPoint<Int>> {
     }
   }
 
-  prove every quantity: Int {
-    if holds(@bands, @bands.size - 1, quantity) { not @would_move(terms, quantity) }
-  } by {
-    cheapest_in_band(self, terms, @bands.size - 1, quantity)
-  }
-
+  proof which_orders_move(self, terms, @bands.size - 1)
   points
 }
 

@@ -28,15 +28,7 @@ fn Tariff.cliffs(self) -> List<Cliff<Int>> {
     if @cliff_before(band) is some(cliff) { cliffs.push(cliff) }
   }
 
-  prove every quantity: Int {
-    if @change_after(quantity) is not none {
-      @ladder.band_at(quantity) < @ladder.bands.size - 1
-        and quantity == end_of(@ladder.bands[@ladder.band_at(quantity)])
-    }
-  } by {
-    only_at_boundaries(self, quantity)
-  }
-
+  proof every_cliff_ends_a_band(self)
   cliffs
 }
 

@@ -19,6 +19,22 @@ proof fn cheapest_in_band(ladder: Ladder, terms: Terms<Int>, at: Int, quantity: 
   }
 }
 
+// So a band's orders are moved just when they cost more than that deal, and the last band's aren't.
+proof fn which_orders_move(ladder: Ladder, terms: Terms<Int>, at: Int) {
+  spec later = ladder.cheapest_from(terms, end_of(ladder.bands[at]) + 1)
+
+  require are_sound_terms(terms) and 0 <= at < ladder.bands.size
+
+  claim every quantity: Int {
+    saves = ladder.own_price(terms, later) < ladder.own_price(terms, quantity)
+    if holds(ladder.bands, at, quantity) {
+      ladder.would_move(terms, quantity) == (at < ladder.bands.size - 1 and saves)
+    }
+  } by {
+    cheapest_in_band(ladder, terms, at, quantity)
+  }
+}
+
 // No larger order is cheaper. Any that's passed over is dearer, and goes to the same quantity.
 proof fn none_is_cheaper(ladder: Ladder, terms: Terms<Int>, quantity: Int, larger: Int) {
   spec cheapest = ladder.cheapest_from(terms, quantity)

@@ -31,6 +31,19 @@ proof fn only_at_boundaries(tariff: Tariff, quantity: Int) {
   }
 }
 
+proof fn every_cliff_ends_a_band(tariff: Tariff) {
+  spec ladder = tariff.ladder
+
+  claim every quantity: Int {
+    if tariff.change_after(quantity) is not none {
+      ladder.band_at(quantity) < ladder.bands.size - 1
+        and quantity == end_of(ladder.bands[ladder.band_at(quantity)])
+    }
+  } by {
+    only_at_boundaries(tariff, quantity)
+  }
+}
+
 // At a boundary, both totals fit in money. A jump can be counted from the quantity there, and not
 // the one that it's charged as, since an order that's moved costs the same with one more unit.
 proof fn how_a_boundary_changes(tariff: Tariff, band: Int) {
