@@ -27,7 +27,6 @@ fn Ladder.break_points(self, terms: Terms<Int>) -> List<BreakPoint<Int>> {
     proof {
       which_orders_move(self, terms, at)
       price_is_in_range(self, terms, deal.quantity)
-      if at > 0 { none_is_cheaper(self, terms, end_of(@bands[at - 1]), start) }
     }
 
     // A stretch that began in an earlier band already takes in the whole of this one.

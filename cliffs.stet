@@ -13,6 +13,7 @@ fn Tariff.cliffs(self) -> List<Cliff<Int>> {
 
   var cliffs = List<Cliff<Int>>()
   for band in 1..@ladder.bands.size {
+    // The cliffs so far are real, and come before this boundary, which keeps the list in order.
     invariant every cliff in cliffs {
       @is_cliff(cliff.kind, cliff.quantity, cliff.before, cliff.after)
         and cliff.quantity < end_of(@ladder.bands[band - 1])
